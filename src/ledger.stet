@@ -1,0 +1,143 @@
+// The account of all wood, in solid cubic metres. Only this module can change how much there is.
+import time { Date }
+import ./measures { Measure, Solid }
+
+// The wood of one batch, or of one lot of logs, that's kept in one measure.
+pub data Pile { name: Text, measure: Measure }
+
+pub table Activity | text: Str {
+  splitting        | "splitting"
+  moving           | "moving"
+  measuring        | "measuring"
+  writing_off      | "written off"
+}
+
+// When and how a difference came to light. A loss with no reason is unexplained.
+pub data Occasion { date: Date, activity: Activity, reason: Text? }
+pub data Difference { pile: Pile, wood: Solid, occasion: Occasion }
+
+pub type Refusal = not_enough | creates_wood | too_much
+
+pub type Ledger {
+  piles: Map<Pile, Solid> = Map(),
+  pub readonly bought: Solid = 0,
+  pub readonly delivered: Solid = 0,
+  pub readonly losses: List<Difference> = [],
+  // Measurements that were above the book. They're only listed, and are no part of the stock.
+  pub readonly surpluses: List<Difference> = [],
+}
+  // All that was bought is in the yard, was delivered, or has a line among the losses.
+  claim @bought == @piles.values().sum() + @delivered + @losses.sum(loss => loss.wood)
+  claim every _, wood in @piles { wood >= 0 }
+  claim @delivered >= 0 and every loss in @losses { loss.wood > 0 }
+  // Only a purchase adds wood to the yard.
+  claim every method except [buy] {
+    @bought == old @bought and @piles.values().sum() <= (old @piles).values().sum()
+  }
+
+pub fn Ledger.new() -> Ledger { Ledger {} }
+
+pub fn Ledger.held(self, pile: Pile) -> Solid {
+  claim result >= 0
+
+  @piles.get(pile) else 0
+}
+
+pub fn Ledger.in_yard(self) -> Solid { @piles.values().sum() }
+
+// Lists the piles that have wood in them, by name, in the order in which they were started.
+pub fn Ledger.piles_by_name(self) -> Map<Text, List<(Measure, Solid)>> {
+  var by_name = Map<Text, List<(Measure, Solid)>>()
+  for pile, wood in @piles {
+    if wood > 0 {
+      by_name.get_or_insert(pile.name, []).push((pile.measure, wood))
+    }
+  }
+
+  by_name
+}
+
+pub fn Ledger.buy(edit self, pile: Pile, wood: Solid) {
+  require wood >= 0
+  claim if succeeds {
+    @bought == old @bought + wood and @held(pile) == (old self).held(pile) + wood
+  }
+
+  @bought = @bought.checked_add(wood) else fail Refusal.too_much
+  @piles.get_or_insert(pile, 0) += wood
+}
+
+// Takes wood from one pile and puts what arrived on another, or back on the same one.
+pub fn Ledger.transfer(
+  edit self,
+  source: Pile,
+  taken: Solid,
+  target: Pile,
+  arrived: Solid,
+  occasion: Occasion,
+) {
+  require taken >= 0, arrived >= 0
+  claim fails == (taken > (old self).held(source) or arrived > taken)
+  claim if fails { identical(self, old self) }
+  claim if succeeds {
+    every pile: Pile {
+      @held(pile)
+        == (old self).held(pile)
+          - (if pile == source { taken } else { 0 })
+          + (if pile == target { arrived } else { 0 })
+    }
+  }
+
+  // What didn't arrive gets a line of its own.
+  claim if succeeds and arrived < taken {
+    @losses == old @losses + [Difference { pile: source, wood: taken - arrived, occasion }]
+  } else {
+    @losses == old @losses
+  }
+
+  if taken > @held(source) { fail Refusal.not_enough }
+  if arrived > taken { fail Refusal.creates_wood }
+  @piles.get_or_insert(source, 0) -= taken
+  @piles.get_or_insert(target, 0) += arrived
+  if arrived < taken {
+    @losses.push(Difference { pile: source, wood: taken - arrived, occasion })
+  }
+}
+
+pub fn Ledger.write_off(edit self, pile: Pile, wood: Solid, occasion: Occasion) {
+  require wood >= 0
+
+  @transfer(pile, wood, pile, 0, occasion)
+}
+
+// Compares a pile with what it was measured to hold.
+pub fn Ledger.reconcile(edit self, pile: Pile, found: Solid, occasion: Occasion) {
+  require found >= 0
+  claim succeeds and @held(pile) == min(found, (old self).held(pile))
+  claim if found < (old self).held(pile) {
+    @losses == old @losses + [Difference { pile, wood: (old self).held(pile) - found, occasion }]
+  } else {
+    @losses == old @losses
+  }
+
+  held = @held(pile)
+  if found > held {
+    @surpluses.push(Difference { pile, wood: found - held, occasion })
+  } else {
+    @transfer(pile, held, pile, found, occasion)
+  }
+}
+
+pub fn Ledger.deliver(edit self, pile: Pile, wood: Solid) {
+  require wood >= 0
+  claim fails == (wood > (old self).held(pile))
+  claim if succeeds {
+    @delivered == old @delivered + wood and @held(pile) == (old self).held(pile) - wood
+  }
+
+  claim @losses == old @losses
+
+  if wood > @held(pile) { fail Refusal.not_enough }
+  @piles.get_or_insert(pile, 0) -= wood
+  @delivered += wood
+}
