@@ -1,0 +1,107 @@
+// Batches of split wood, each with its own conversion factors and drying months.
+import time { Date }
+import ./measures { Factor, Measure }
+
+pub type Centimetres = Int where it >= 1
+
+// What the owner's figures and the customers' orders go by.
+pub data Kind { species: Text, length: Centimetres }
+
+pub Kind is Shown {
+  fn text(self) -> Text { "{@species} {@length}cm" }
+}
+
+// With these two limits, a batch is always dry before the calendar ends in 9999.
+pub type Months = Int where 0 <= it <= 1200
+pub type SplitDate = Date where it.year < 9900
+
+pub type Figure = factor(Measure, Factor) | drying(Months)
+pub data Figures { factors: Map<Measure, Factor> = Map(), drying_months: Months? = none }
+
+fn Figures.set(edit self, figure: Figure) {
+  match figure {
+    :factor(measure, factor) => @factors[measure] = factor
+    :drying(months) => @drying_months = months
+  }
+}
+
+fn Figures.lacks(self, figure: Figure) -> Bool {
+  match figure {
+    :factor(measure, _) => not @factors.has(measure)
+    :drying(_) => @drying_months is none
+  }
+}
+
+pub data Batch { name: Text, kind: Kind, split_on: SplitDate, figures: Figures }
+
+// Returns none if the batch has no factor for this measure.
+pub fn Batch.factor(self, measure: Measure) -> Factor? {
+  claim if measure is :solid { result == 1 } else { result == @figures.factors.get(measure) }
+
+  if measure is :solid { 1 } else { @figures.factors.get(measure) }
+}
+
+// Returns none if the batch has no drying months.
+pub fn Batch.dry_on(self) -> Date? {
+  claim (result is none) == (@figures.drying_months is none)
+  claim if result is some(date) and @figures.drying_months is some(months) {
+    (date.year - @split_on.year) * 12 + date.month - @split_on.month == months
+      and date.day == min(@split_on.day, time.days_in_month(date.year, date.month))
+  }
+
+  @split_on.plus_months(try @figures.drying_months)
+}
+
+pub fn Batch.is_dry(self, date: Date) -> Bool {
+  @dry_on() is some(dry_on) and dry_on.day_number() <= date.day_number()
+}
+
+pub type Batches {
+  // The figures that the next batch of each kind will start with.
+  standards: Map<Kind, Figures> = Map(),
+  pub readonly by_name: Map<Text, Batch> = Map(),
+}
+
+pub fn Batches.new() -> Batches { Batches {} }
+
+pub fn Batches.start(edit self, name: Str, kind: Kind, split_on: SplitDate) {
+  require not @by_name.has(name)
+
+  // It gets the figures of its own species and length, or none at all.
+  claim @by_name.get(name) is some(batch)
+    and batch.kind == kind
+    and identical(batch.figures, @standards.get(kind) else Figures {})
+
+  @by_name[name] = Batch { name, kind, split_on, figures: @standards.get(kind) else Figures {} }
+}
+
+// Sets a figure for later batches of this kind, and for earlier ones that were still without it.
+pub fn Batches.set_standard(edit self, kind: Kind, figure: Figure) {
+  // No other species or length gets the figure.
+  claim every other: Kind {
+    other == kind or identical(@standards.get(other), (old @standards).get(other))
+  }
+
+  // A batch of another kind, or with such a figure of its own, is left alone.
+  claim every name, batch in old @by_name {
+    if batch.kind != kind or not batch.figures.lacks(figure) {
+      @by_name.get(name) is some(now) and identical(now, batch)
+    }
+  }
+
+  @standards.get_or_insert(kind, Figures {}).set(figure)
+  for _, edit batch in @by_name {
+    if batch.kind == kind and batch.figures.lacks(figure) { batch.figures.set(figure) }
+  }
+}
+
+// Sets a figure for one batch.
+pub fn Batches.set_own(edit self, name: Str, figure: Figure) {
+  require @by_name.has(name)
+  claim identical(@standards, old @standards)
+  claim every other: Text {
+    other == name or identical(@by_name.get(other), (old @by_name).get(other))
+  }
+
+  @by_name[name].figures.set(figure)
+}
