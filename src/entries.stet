@@ -1,0 +1,111 @@
+// The entries of the yard book, and how each is written.
+import time { Date }
+import unicode
+import ./batches { Centimetres, Figure, Kind }
+import ./measures { Entered, Measure }
+import ./words { Words, mistake }
+
+// What a factor or a drying time is given for.
+pub type Subject = kind(Kind) | batch(Text)
+
+// The wood that's taken from a pile. `as_needed` is just enough to make what it goes into.
+pub type Portion = amount(Entered) | all | as_needed
+pub data Source { portion: Portion, measure: Measure }
+
+// What the wood goes into. With no amount, it wasn't measured afterwards.
+pub data Target { amount: Entered?, measure: Measure }
+
+pub data Split {
+  logs: Text,
+  source: Source,
+  batch: Text,
+  length: Centimetres,
+  target: Target,
+  reason: Text?,
+}
+
+pub type Action =
+  | figure(Subject, Figure)
+  | buy(logs: Text, species: Text, solid: Entered)
+  | split(Split)
+
+pub data Entry { date: Date, action: Action }
+
+pub table Verb | form: Str {
+  factor       | "SPECIES LENGTH MEASURE FACTOR, or BATCH MEASURE FACTOR"
+  drying       | "SPECIES LENGTH N months, or BATCH N months"
+  buy          | "LOGS SPECIES AMOUNT solid"
+  split        | "LOGS [AMOUNT|all] solid into BATCH LENGTH [AMOUNT] MEASURE [because REASON]"
+}
+
+// Returns none for a line that's blank or has only a comment.
+pub fn parse(line: Str) -> Entry? {
+  var words = Words(line)
+  if words.left() == 0 { return none }
+  date = words.date()
+  verbs = Verb.all.map(verb => verb.name).join(", ")
+  verb = words.next("one of {verbs}", word => Verb.from_name(word))
+  action = read_action(verb, edit words) catch e {
+    fail mistake("{e.message}. Write: {verb.name} {verb.form}")
+  }
+
+  Entry { date, action }
+}
+
+fn read_action(verb: Verb, edit words: Words) -> Action {
+  action: Action = match verb {
+    :factor => {
+      subject = read_subject(edit words)
+      measure = words.packing()
+      :figure(subject, :factor(measure, words.factor(measure)))
+    }
+    :drying => :figure(read_subject(edit words), :drying(words.months()))
+    :buy => read_purchase(edit words)
+    :split => :split(read_split(edit words))
+  }
+
+  words.end()
+  action
+}
+
+// "Mänd" and "mänd" are one species, however the ä was typed.
+fn read_species(edit words: Words) -> Text { unicode.name_key(words.name("a species")) }
+
+// Two words follow the subject, so there's a length if more than three are left.
+fn read_subject(edit words: Words) -> Subject {
+  if words.left() <= 3 { return :batch(words.name("a species or a batch")) }
+  :kind(Kind { species: read_species(edit words), length: words.length() })
+}
+
+fn read_purchase(edit words: Words) -> Action {
+  logs = words.name("a name for the logs")
+  species = read_species(edit words)
+  quantity = words.quantity()
+  if quantity.measure is not :solid { fail mistake("logs are bought by solid volume") }
+  :buy(logs, species, quantity.amount)
+}
+
+fn read_source(edit words: Words) -> Source {
+  if words.is_at_number() {
+    quantity = words.quantity()
+    return Source { portion: :amount(quantity.amount), measure: quantity.measure }
+  }
+
+  Source { portion: if words.skip("all") { :all } else { :as_needed }, measure: words.measure() }
+}
+
+fn read_target(edit words: Words) -> Target {
+  if not words.is_at_number() { return Target { amount: none, measure: words.packing() } }
+  quantity = words.quantity()
+  if quantity.measure is :solid { fail mistake("split wood is kept stacked, loose or in bags") }
+  Target { amount: quantity.amount, measure: quantity.measure }
+}
+
+fn read_split(edit words: Words) -> Split {
+  logs = words.name("the name of the logs")
+  source = read_source(edit words)
+  words.keyword("into")
+  batch = words.name("a name for the batch")
+  length = words.length()
+  Split { logs, source, batch, length, target: read_target(edit words), reason: words.reason() }
+}

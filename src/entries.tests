@@ -1,0 +1,52 @@
+import ./words { Mistake }
+
+fn action_of(text: Str) -> Action? { parse("2026-03-01 {text}")?.action }
+
+fn refusal(line: Str) -> Text {
+  _ = parse(line) catch e { return e.message }
+  "accepted"
+}
+
+test "blank lines and comments aren't entries" {
+  expect parse(each("", " \t", "# spring", "  # 2026-03-01 buy")) is none
+}
+
+test "a figure is for a species and length, or for a batch" {
+  pine = Kind { species: "mänd", length: 50 }
+  expect action_of("factor MÄND 50cm loose 0,4") == :figure(:kind(pine), :factor(:loose, 0.4))
+  expect action_of("factor B1 bag40 0.026") == :figure(:batch("B1"), :factor(:bags(40), 0.026))
+  expect action_of("drying mänd 50cm 9 months") == :figure(:kind(pine), :drying(9))
+  expect action_of("drying B1 1 month") == :figure(:batch("B1"), :drying(1))
+}
+
+test "a split may say what came out, and why some was lost" {
+  expect action_of("split L1 10 solid into B1 50cm 13.5 stacked because bark and sawdust")
+    == :split(Split {
+      logs: "L1",
+      source: Source { portion: :amount(10), measure: :solid },
+      batch: "B1",
+      length: 50,
+      target: Target { amount: 13.5, measure: :stacked },
+      reason: "bark and sawdust",
+    })
+
+  expect action_of("split L1 all solid into B1 50cm loose") is :split(split)
+    and split.source.portion == :all
+    and split.target.amount is none
+}
+
+test "a refusal says what was expected, and how the entry is written" {
+  expect refusal("2026-02-30 buy") == "expected a date such as 2027-03-01, but found '2026-02-30'"
+  expect refusal("2026-03-01 sell").starts_with("expected one of factor, drying, buy, split")
+  expect refusal("2026-03-01 buy L1 birch 5 stacked")
+    == "logs are bought by solid volume. Write: buy LOGS SPECIES AMOUNT solid"
+  expect refusal("2026-03-01 buy L1 birch 0 solid").starts_with("the amount has to be more than 0")
+  expect refusal("2026-03-01 buy L1 birch 5 solid now").starts_with("expected the line to end")
+  expect refusal("2026-03-01 factor birch 50cm solid 0.9").starts_with("expected stacked, loose")
+  expect refusal("2026-03-01 factor birch 50cm stacked 1.43").contains("from 0.0001 to 1 ")
+  expect refusal("2026-03-01 split L1 1 solid into B1 50cm 1 solid").starts_with("split wood is")
+}
+
+test "any text after a verb is read or refused" (verb: Verb, rest: Text) {
+  _ = action_of("{verb.name} {rest}") catch Mistake(e) { expect e.message.contains("Write: ") }
+}
