@@ -1,0 +1,25 @@
+const new_year = Date { year: 2027, month: 1, day: 1 }
+
+test "entries count in date order, up to the day that's asked for" {
+  book = Book.parse("""
+    2026-04-01 split L1 5 solid into B1 50cm stacked
+    2027-01-02 buy L2 birch 9 solid
+    2027-01-01 buy L3 birch 1 solid
+    2026-03-01 buy L1 birch 5 solid
+    """)
+  expect book.yard_on(new_year).ledger.bought == 6
+}
+
+test "a mistake names its line, in a book that was written on Windows too" {
+  expect Book.parse(
+    "\u{feff}# yard\r\n\r\n2026-03-01 buy L1 birch 5 solid\r\nbuy\r\n"
+  ) fails BadLine { line: 4, .. }
+  book = Book.parse("2026-05-01 buy L1 birch 5 solid\n2026-03-01 buy L1 alder 5 solid")
+  expect book.yard_on(new_year) fails BadLine { line: 1, message: "the name L1 is taken" }
+}
+
+test "wood can't be split so late that it would dry after the calendar ends" {
+  book =
+    Book.parse("9900-01-01 buy L1 birch 5 solid\n9900-01-01 split L1 5 solid into B1 50cm loose")
+  expect book.yard_on(Date { year: 9999, month: 12, day: 31 }) fails BadLine { line: 2, .. }
+}

@@ -1,0 +1,157 @@
+// The state of the yard, and what each entry of the book does to it.
+import time { Date }
+import ./batches { Batch, Batches, Figure, Kind, SplitDate }
+import ./entries { Entry, Source, Split, Subject, Target }
+import ./ledger { Ledger, Occasion, Pile }
+import ./measures { Amount, Factor, Measure, Solid, from_solid, solid_text, to_solid }
+import ./words { mistake }
+
+pub type Yard {
+  // The species of each lot of logs that was bought.
+  pub readonly logs: Map<Text, Text> = Map(),
+  pub readonly batches: Batches = Batches.new(),
+  pub readonly ledger: Ledger = Ledger.new(),
+}
+
+pub fn Yard.new() -> Yard { Yard {} }
+
+// If this fails, the entry may be half done, so the yard mustn't be used again.
+pub fn Yard.apply(edit self, entry: Entry) {
+  match entry.action {
+    :figure(subject, figure) => @set_figure(subject, figure)
+    :buy(logs, species, solid) => @buy(logs, species, to_solid(solid, 1))
+    :split(split) => @split(split, entry.date)
+  }
+}
+
+pub fn missing_factor(batch: Batch, measure: Measure) -> Text {
+  "{batch.name} has no {measure} factor. Enter: factor {batch.kind} {measure} FACTOR"
+}
+
+fn Yard.batch(self, name: Str) -> read Batch {
+  if @logs.has(name) {
+    fail mistake("{name} is logs, and not a batch of split wood")
+  }
+
+  @batches.by_name.get(name) else fail mistake("there's no batch {name} by this date")
+}
+
+fn Yard.factor(self, pile: Pile) -> Factor {
+  if @logs.has(pile.name) {
+    if pile.measure is not :solid { fail mistake("{pile.name} is logs, which are only solid") }
+    return 1
+  }
+
+  batch = @batch(pile.name)
+  if pile.measure is :solid {
+    fail mistake("{pile.name} is kept stacked, loose or in bags")
+  }
+
+  batch.factor(pile.measure) else fail mistake(missing_factor(batch, pile.measure))
+}
+
+fn Yard.check_name_is_free(self, name: Str) {
+  if @logs.has(name) or @batches.by_name.has(name) { fail mistake("the name {name} is taken") }
+}
+
+fn Yard.set_figure(edit self, subject: Subject, figure: Figure) {
+  match subject {
+    :kind(kind) => @batches.set_standard(kind, figure)
+    :batch(name) => {
+      _ = @batch(name)
+      if figure is :factor(:bags(litres), _)
+          and @ledger.held(Pile { name, measure: :bags(litres) }) > 0 {
+        fail mistake("{name} has such bags filled, and a new factor would change their count")
+      }
+
+      @batches.set_own(name, figure)
+    }
+  }
+}
+
+fn Yard.buy(edit self, logs: Str, species: Str, wood: Solid) {
+  @check_name_is_free(logs)
+  @ledger.buy(Pile { name: logs, measure: :solid }, wood) catch _ {
+    fail mistake("the purchases add up to more than can be counted")
+  }
+
+  @logs[logs] = species
+}
+
+fn Yard.split(edit self, split: Split, date: Date) {
+  species = @logs.get(split.logs) else fail mistake("there are no logs {split.logs} by this date")
+  split_on = SplitDate.of(date) else fail mistake("wood has to be split before the year 9900")
+  @check_name_is_free(split.batch)
+  @batches.start(split.batch, Kind { species, length: split.length }, split_on)
+  occasion = Occasion { date, activity: :splitting, reason: split.reason }
+  @transfer(split.logs, split.source, split.batch, split.target, occasion)
+}
+
+// Returns the wood that a source names, or none if that depends on what it goes into.
+fn Yard.portion(self, name: Str, source: Source) -> Solid? {
+  pile = Pile { name, measure: source.measure }
+  match source.portion {
+    :amount(amount) => to_solid(amount, @factor(pile))
+    :as_needed => none
+    :all => {
+      if @ledger.held(pile) == 0 { fail mistake("{name} has no {source.measure} wood") }
+      @ledger.held(pile)
+    }
+  }
+}
+
+// Returns how much of `wood` can go onto a pile: all of it, or as much as fills whole bags.
+fn Yard.fitting(self, wood: Solid, pile: Pile) -> Solid {
+  if pile.measure is not :bags(_) { return wood }
+  factor = @factor(pile)
+  bags = from_solid(wood, pile.measure, factor)
+  if bags == 0 {
+    fail mistake("that's too little wood to fill one {pile.measure}")
+  }
+
+  to_solid(bags, factor)
+}
+
+fn Yard.transfer(
+  edit self,
+  source_name: Str,
+  source: Source,
+  target_name: Str,
+  target: Target,
+  occasion: Occasion,
+) {
+  from = Pile { name: source_name, measure: source.measure }
+  onto = Pile { name: target_name, measure: target.measure }
+  stated = @portion(source_name, source)
+  arrived = if target.amount is some(amount) {
+    to_solid(amount, @factor(onto))
+  } else {
+    wood = stated else fail mistake("give the amount that was taken, or the amount that it made")
+    @check_holds(from, wood)
+    @fitting(wood, onto)
+  }
+
+  // Unless both ends were measured, nothing is known to be lost. What fills no bag stays behind.
+  taken = if target.amount is not none and stated is some(wood) { wood } else { arrived }
+  @check_can_take(from, taken)
+  @ledger.transfer(from, taken, onto, arrived, occasion) catch _ {
+    fail mistake(
+      "that would create wood: {solid_text(taken)} solid was taken, but {solid_text(arrived)} "
+        + "came out. Check both amounts and the factors, or leave one amount out"
+    )
+  }
+}
+
+fn Yard.check_holds(self, pile: Pile, wood: Solid) {
+  held = @ledger.held(pile)
+  if wood <= held { return }
+  amount: Amount = from_solid(held, pile.measure, @factor(pile))
+  fail mistake("{pile.name} has only {pile.measure.figure(amount)} {pile.measure}")
+}
+
+fn Yard.check_can_take(self, pile: Pile, wood: Solid) {
+  @check_holds(pile, wood)
+  if pile.measure is :bags(_) and wood % to_solid(1, @factor(pile)) != 0 {
+    fail mistake("that would leave part of a bag. Say how many bags were emptied")
+  }
+}
