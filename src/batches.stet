@@ -1,6 +1,6 @@
 // Batches of split wood, each with its own conversion factors and drying months.
 import time { Date }
-import ./measures { Factor, Measure }
+import ./measures { Amount, Factor, Measure, Solid, from_solid }
 
 pub type Centimetres = Int where it >= 1
 
@@ -41,6 +41,17 @@ pub fn Batch.factor(self, measure: Measure) -> Factor? {
   if measure is :solid { 1 } else { @figures.factors.get(measure) }
 }
 
+// Returns what this much of the batch's wood makes in a measure, or none if it has no such factor.
+pub fn Batch.convert(self, wood: Solid, measure: Measure) -> Amount? {
+  require wood >= 0
+  claim (result is none) == (measure is not :solid and not @figures.factors.has(measure))
+  claim if result is some(amount) and @factor(measure) is some(factor) {
+    amount == from_solid(wood, measure, factor)
+  }
+
+  from_solid(wood, measure, try @factor(measure))
+}
+
 // Returns none if the batch has no drying months.
 pub fn Batch.dry_on(self) -> Date? {
   claim (result is none) == (@figures.drying_months is none)
@@ -54,6 +65,13 @@ pub fn Batch.dry_on(self) -> Date? {
 
 pub fn Batch.is_dry(self, date: Date) -> Bool {
   @dry_on() is some(dry_on) and dry_on.day_number() <= date.day_number()
+}
+
+// Counts whole months as `dry_on` does, so 31 March to 30 September is six. `Date.months_until`
+// would say five.
+pub fn Batch.months_dried(self, date: Date) -> Int {
+  months = @split_on.year_month().months_until(date.year_month())
+  if date.day < date.with_day(@split_on.day).day { months - 1 } else { months }
 }
 
 pub type Batches {

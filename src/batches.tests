@@ -46,3 +46,13 @@ test "a batch is dry from the day that its months end, even in a short month" {
 test "a batch with no drying months is never taken to be dry" (date: Date) {
   expect not Batch { name: "B1", kind: birch, split_on: spring, figures: Figures {} }.is_dry(date)
 }
+
+type Days = Int where 0 <= it <= 800
+type FewMonths = Int where 0 <= it <= 24
+
+test "a batch is dry just when it has had its months" (start: Days, wait: Days, months: FewMonths) {
+  split_on = Date.from_day_number(20_000 + start)
+  date = Date.from_day_number(20_000 + start + wait)
+  batch = Batch { name: "B1", kind: birch, split_on, figures: Figures { drying_months: months } }
+  expect batch.is_dry(date) == (batch.months_dried(date) >= months)
+}

@@ -32,3 +32,8 @@ pub fn Book.yard_on(self, date: Date) -> Yard {
 
   yard
 }
+
+// Returns the line number of the earliest entry that's dated after this day.
+pub fn Book.first_line_after(self, date: Date) -> Int? {
+  @lines.first_where(line => line.entry.date > date)?.number
+}

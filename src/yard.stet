@@ -28,6 +28,10 @@ pub fn missing_factor(batch: Batch, measure: Measure) -> Text {
   "{batch.name} has no {measure} factor. Enter: factor {batch.kind} {measure} FACTOR"
 }
 
+pub fn missing_drying(batch: Batch) -> Text {
+  "{batch.name} has no drying months. Enter: drying {batch.kind} N months"
+}
+
 fn Yard.batch(self, name: Str) -> read Batch {
   if @logs.has(name) {
     fail mistake("{name} is logs, and not a batch of split wood")
