@@ -3,7 +3,7 @@ import time { Date }
 import unicode
 import ./batches { Centimetres, Figure, Kind }
 import ./measures { Entered, Measure }
-import ./words { Words, mistake }
+import ./words { Quantity, Words, mistake }
 
 // What a factor or a drying time is given for.
 pub type Subject = kind(Kind) | batch(Text)
@@ -24,10 +24,16 @@ pub data Split {
   reason: Text?,
 }
 
+// Restacking, bagging or throwing loose.
+pub data Move { batch: Text, source: Source, target: Target, reason: Text? }
+
 pub type Action =
   | figure(Subject, Figure)
   | buy(logs: Text, species: Text, solid: Entered)
   | split(Split)
+  | move(Move)
+  | measure(name: Text, found: Quantity, reason: Text?)
+  | lose(name: Text, source: Source, reason: Text)
 
 pub data Entry { date: Date, action: Action }
 
@@ -36,6 +42,9 @@ pub table Verb | form: Str {
   drying       | "SPECIES LENGTH N months, or BATCH N months"
   buy          | "LOGS SPECIES AMOUNT solid"
   split        | "LOGS [AMOUNT|all] solid into BATCH LENGTH [AMOUNT] MEASURE [because REASON]"
+  move         | "BATCH [AMOUNT|all] MEASURE into [AMOUNT] MEASURE [because REASON]"
+  measure      | "BATCH|LOGS AMOUNT MEASURE [because REASON]"
+  lose         | "BATCH|LOGS AMOUNT|all MEASURE because REASON"
 }
 
 // Returns none for a line that's blank or has only a comment.
@@ -62,6 +71,13 @@ fn read_action(verb: Verb, edit words: Words) -> Action {
     :drying => :figure(read_subject(edit words), :drying(words.months()))
     :buy => read_purchase(edit words)
     :split => :split(read_split(edit words))
+    :move => :move(read_move(edit words))
+    :measure => :measure(words.name("a batch"), words.reading(), words.reason())
+    :lose => {
+      name = words.name("a batch")
+      source = read_source(edit words)
+      :lose(name, source, words.reason() else fail mistake("expected 'because' and a reason"))
+    }
   }
 
   words.end()
@@ -108,4 +124,11 @@ fn read_split(edit words: Words) -> Split {
   batch = words.name("a name for the batch")
   length = words.length()
   Split { logs, source, batch, length, target: read_target(edit words), reason: words.reason() }
+}
+
+fn read_move(edit words: Words) -> Move {
+  batch = words.name("a batch")
+  source = read_source(edit words)
+  words.keyword("into")
+  Move { batch, source, target: read_target(edit words), reason: words.reason() }
 }

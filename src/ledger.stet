@@ -105,15 +105,15 @@ pub fn Ledger.transfer(
 }
 
 pub fn Ledger.write_off(edit self, pile: Pile, wood: Solid, occasion: Occasion) {
-  require wood >= 0
+  require 0 <= wood <= @held(pile)
 
-  @transfer(pile, wood, pile, 0, occasion)
+  @transfer(pile, wood, pile, 0, occasion) catch _ { panic("the pile holds that much") }
 }
 
 // Compares a pile with what it was measured to hold.
 pub fn Ledger.reconcile(edit self, pile: Pile, found: Solid, occasion: Occasion) {
   require found >= 0
-  claim succeeds and @held(pile) == min(found, (old self).held(pile))
+  claim @held(pile) == min(found, (old self).held(pile))
   claim if found < (old self).held(pile) {
     @losses == old @losses + [Difference { pile, wood: (old self).held(pile) - found, occasion }]
   } else {
@@ -124,7 +124,7 @@ pub fn Ledger.reconcile(edit self, pile: Pile, found: Solid, occasion: Occasion)
   if found > held {
     @surpluses.push(Difference { pile, wood: found - held, occasion })
   } else {
-    @transfer(pile, held, pile, found, occasion)
+    @write_off(pile, held - found, occasion)
   }
 }
 

@@ -26,7 +26,7 @@ test "wood that isn't there can't be moved, made, lost or delivered" {
   var ledger = ten_in_a_stack()
   expect ledger.transfer(stack, 4, heap, 4.0000001, occasion) fails :creates_wood
   expect ledger.transfer(stack, 11, heap, 4, occasion) fails :not_enough
-  expect ledger.write_off(heap, 1, occasion) fails :not_enough
+  expect ledger.transfer(heap, 1, heap, 0, occasion) fails :not_enough
   expect ledger.deliver(stack, 10.0000001) fails :not_enough
   expect ledger.in_yard() == 10
 }

@@ -7,6 +7,7 @@ import system
 import time { Date }
 import zone
 import ./book { BadLine, Book }
+import ./losses
 import ./measures { Measure }
 import ./report { Report }
 import ./stock
@@ -17,14 +18,20 @@ data Options { book: cli.File, command: Command }
 
 type Command =
   | stock(StockOptions)  // print what's in the yard
+  | losses(DayOption)    // print every loss, and which are unexplained
 
 data StockOptions {
   measure: Measure = :solid,  // solid, stacked, loose or a bag size such as bag40
   on: Date?,                  // the day to report on, if not today
 }
 
+data DayOption {
+  on: Date?,  // the day to report on, if not today
+}
+
 Options is cli.Cli { book as "BOOK", command as "COMMAND" }
 StockOptions is cli.Cli { measure as "--in MEASURE", on as "--on DATE" }
+DayOption is cli.Cli { on as "--on DATE" }
 
 const refused: u8 = 1
 const cannot_run: u8 = 2
@@ -53,6 +60,8 @@ fn run(path: Path, command: Command) -> u8 {
   match command {
     :stock(options) =>
       print_report(path, options.on, (yard, date) => stock.report(yard, date, options.measure))
+    :losses(options) =>
+      print_report(path, options.on, (yard, date) => losses.report(yard.ledger, date))
   }
 }
 

@@ -1,10 +1,10 @@
 // The state of the yard, and what each entry of the book does to it.
 import time { Date }
 import ./batches { Batch, Batches, Figure, Kind, SplitDate }
-import ./entries { Entry, Source, Split, Subject, Target }
+import ./entries { Entry, Move, Source, Split, Subject, Target }
 import ./ledger { Ledger, Occasion, Pile }
 import ./measures { Amount, Factor, Measure, Solid, from_solid, solid_text, to_solid }
-import ./words { mistake }
+import ./words { Quantity, mistake }
 
 pub type Yard {
   // The species of each lot of logs that was bought.
@@ -17,10 +17,16 @@ pub fn Yard.new() -> Yard { Yard {} }
 
 // If this fails, the entry may be half done, so the yard mustn't be used again.
 pub fn Yard.apply(edit self, entry: Entry) {
+  // Only a purchase adds wood to the yard.
+  claim entry.action is :buy(_, _, _) or @ledger.in_yard() <= (old @ledger).in_yard()
+
   match entry.action {
     :figure(subject, figure) => @set_figure(subject, figure)
     :buy(logs, species, solid) => @buy(logs, species, to_solid(solid, 1))
     :split(split) => @split(split, entry.date)
+    :move(move) => @move(move, entry.date)
+    :measure(name, found, reason) => @measure(name, found, reason, entry.date)
+    :lose(name, source, reason) => @lose(name, source, reason, entry.date)
   }
 }
 
@@ -89,6 +95,25 @@ fn Yard.split(edit self, split: Split, date: Date) {
   @batches.start(split.batch, Kind { species, length: split.length }, split_on)
   occasion = Occasion { date, activity: :splitting, reason: split.reason }
   @transfer(split.logs, split.source, split.batch, split.target, occasion)
+}
+
+fn Yard.move(edit self, move: Move, date: Date) {
+  _ = @batch(move.batch)
+  occasion = Occasion { date, activity: :moving, reason: move.reason }
+  @transfer(move.batch, move.source, move.batch, move.target, occasion)
+}
+
+fn Yard.measure(edit self, name: Str, found: Quantity, reason: Text?, date: Date) {
+  pile = Pile { name, measure: found.measure }
+  wood = to_solid(found.amount, @factor(pile))
+  @ledger.reconcile(pile, wood, Occasion { date, activity: :measuring, reason })
+}
+
+fn Yard.lose(edit self, name: Str, source: Source, reason: Str, date: Date) {
+  pile = Pile { name, measure: source.measure }
+  wood = @portion(name, source) else fail mistake("say how much was lost, or 'all'")
+  @check_can_take(pile, wood)
+  @ledger.write_off(pile, wood, Occasion { date, activity: :writing_off, reason })
 }
 
 // Returns the wood that a source names, or none if that depends on what it goes into.

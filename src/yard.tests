@@ -69,3 +69,54 @@ test "a new factor changes neither the wood nor the count of filled bags" {
   expect refusal(["split L1 solid into B2 50cm 4 bag40", "factor B2 bag40 0.02"])
     == "B2 has such bags filled, and a new factor would change their count"
 }
+
+test "bagging takes what the bags need, or loses what the stack gave beyond that" {
+  yard = yard_after(["move B1 stacked into 40 bag40", "move B1 2 stacked into 50 bag40"])
+  expect yard.held("B1", :stacked) == 4.6 and yard.held("B1", :bags(40)) == 2.25
+  expect yard.lost() == [0.15]
+}
+
+test "restacking and bagging can't make wood" {
+  expect refusal(["move B1 all stacked into 10.4 stacked"]).starts_with("that would create wood")
+  expect refusal(["move B1 1 stacked into 29 bag40"]).starts_with("that would create wood")
+  expect refusal(["move B1 stacked into 281 bag40"]) == "B1 has only 10.000 stacked"
+  expect yard_after(["move B1 all stacked into 9.5 stacked"]).lost() == [0.35]
+}
+
+test "only a batch's own wood can be moved" {
+  expect refusal(["move L1 1 solid into loose"]) == "L1 is logs, and not a batch of split wood"
+  expect refusal(["move B1 1 solid into loose"]) == "B1 is kept stacked, loose or in bags"
+  expect refusal(["move B1 all loose into stacked"]) == "B1 has no loose wood"
+  expect refusal(["move B1 1 stacked into bag60"]).starts_with("B1 has no bag60 factor")
+}
+
+test "bags are emptied whole" {
+  bagging = "move B1 stacked into 40 bag40"
+  expect refusal([bagging, "move B1 bag40 into 1 stacked"]) == "accepted"
+  expect refusal([bagging, "move B1 bag40 into 0.1 stacked"]).starts_with("that would leave part")
+}
+
+test "each short measurement and each write-off is a loss of its own" {
+  yard = yard_after([
+    "measure B1 9.5 stacked",
+    "measure B1 9.5 stacked",
+    "lose B1 1 stacked because rot",
+    "measure B1 8x2x0.5 stacked because it settled",
+    "lose L1 all solid because stolen",
+  ])
+  expect yard.ledger.losses.map(loss => (loss.wood, loss.occasion.reason))
+    == [(0.35, none), (0.7, "rot"), (0.35, "it settled"), (13, "stolen")]
+  expect yard.ledger.in_yard() == 5.6
+}
+
+test "a stack that measures more is no more wood" {
+  yard = yard_after(["measure B1 11 stacked", "measure B1 1 loose"])
+  expect yard.held("B1", :stacked) == 7 and yard.held("B1", :loose) == 0
+  expect yard.ledger.surpluses.map(surplus => surplus.wood) == [0.7, 0.4]
+}
+
+test "a write-off needs wood, an amount and a reason" {
+  expect refusal(["lose B1 11 stacked because rot"]) == "B1 has only 10.000 stacked"
+  expect refusal(["lose B1 stacked because rot"]) == "say how much was lost, or 'all'"
+  expect refusal(["lose B1 1 stacked"]).starts_with("expected 'because' and a reason")
+}
