@@ -20,4 +20,4 @@ SPEC.md is silent on these. Each has the answer that the program gives today.
 4. The same wood is never promised to two orders.
 5. An order's date is the first day on which the wood that earlier orders left can fill it.
 6. A batch is converted by its own factors. If one is missing I'm told, and no other is borrowed.
-7. An entry that's refused or interrupted leaves my book as it was.
+7. A refused entry leaves my book as it was, and an interrupted one is in it whole or not at all.

@@ -23,3 +23,12 @@ test "wood can't be split so late that it would dry after the calendar ends" {
     Book.parse("9900-01-01 buy L1 birch 5 solid\n9900-01-01 split L1 5 solid into B1 50cm loose")
   expect book.yard_on(Date { year: 9999, month: 12, day: 31 }) fails BadLine { line: 2, .. }
 }
+
+test "a species' factor counts from the start of its day" {
+  book = Book.parse("""
+    2026-03-01 buy L1 birch 7 solid
+    2026-03-01 split L1 all solid into B1 50cm 9 stacked
+    2026-03-01 factor birch 50cm stacked 0.7
+    """)
+  expect book.yard_on(new_year).ledger.in_yard() == 6.3
+}

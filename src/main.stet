@@ -6,7 +6,9 @@ import io
 import system
 import time { Date }
 import zone
+import ./adding { NotAdded }
 import ./book { BadLine, Book }
+import ./entries { Verb }
 import ./losses
 import ./measures { Measure }
 import ./report { Report }
@@ -17,8 +19,9 @@ import ./yard { Yard }
 data Options { book: cli.File, command: Command }
 
 type Command =
-  | stock(StockOptions)  // print what's in the yard
-  | losses(DayOption)    // print every loss, and which are unexplained
+  | add(entry: List<Text>)  // check an entry and add it to the book. With none, list their forms
+  | stock(StockOptions)     // print what's in the yard
+  | losses(DayOption)       // print every loss, and which are unexplained
 
 data StockOptions {
   measure: Measure = :solid,  // solid, stacked, loose or a bag size such as bag40
@@ -56,8 +59,31 @@ fn print_report(path: Path, on: Date?, make: fn(Yard, Date) -> Report) -> u8 {
   if report.gaps.is_empty() { 0 } else { incomplete }
 }
 
+fn add_entry(path: Path, entry: Str) {
+  line = adding.dated(entry, today())
+  var receipt = ""
+  io.update(path, saved => {
+    text = (saved else []).utf8() else fail io.error(path, :not_utf8)
+    added = adding.add(text, line)
+    receipt = added.receipt
+    added.book.into_bytes()
+  })
+
+  // This mustn't fail the command, or the owner would add the entry a second time.
+  io.write_stdout(receipt) catch e { warn("the entry was added, but can't be shown: {e}") }
+}
+
+fn print_forms() {
+  forms = Verb.all.map(verb => "[DATE] {verb.name} {verb.form}\n").join("")
+  io.write_stdout(forms + "\nMEASURE is stacked, loose or a bag size such as bag40.\n")
+}
+
 fn run(path: Path, command: Command) -> u8 {
   match command {
+    :add(words) => {
+      if words.is_empty() { print_forms() } else { add_entry(path, words.join(" ")) }
+      0
+    }
     :stock(options) =>
       print_report(path, options.on, (yard, date) => stock.report(yard, date, options.measure))
     :losses(options) =>
@@ -70,6 +96,7 @@ fn main() -> u8 {
   run(options.book.path(), options.command) catch failure {
     (code, message) = match failure {
       BadLine(bad) => (refused, "{options.book.text()}, line {bad.line}: {bad.message}")
+      NotAdded(e) => (refused, "not added: {e.message}")
       io.Error(e) => (cannot_run, "{e}")
       zone.UnknownZone(e) => (cannot_run, "{e}")
     }

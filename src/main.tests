@@ -1,5 +1,7 @@
 // These tests run the real main on a simulated machine.
-import server/scenarios { CommandResult, run_command }
+import server/scenarios {
+  CommandResult, check_all_or_nothing, check_concurrent, read_file, run_command,
+}
 
 const spring = """
   2026-03-01 factor birch 50cm stacked 0.7
@@ -49,7 +51,7 @@ test "a missing factor leaves its batch and its totals without a figure" with sc
     result = run_command("yard stock --in bag40 --on 2026-08-01")
     expect result.exit_code == 3
     expect result.stderr
-      == "firewood: A1 has no bag40 factor. Enter: factor alder 30cm bag40 FACTOR\n"
+      == "firewood: A1 has no bag40 factor by this date. Enter: factor alder 30cm bag40 FACTOR\n"
     expect result.stdout.contains("5.000 stacked   no factor\n")
     expect result.stdout.contains("""
       birch 50cm    0        472
@@ -63,7 +65,8 @@ test "a batch without drying months isn't counted as dry" with scenarios {
   with_book(spring + "2026-05-01 split L1 1 solid into B3 25cm loose", () => {
     result = run_command("yard stock --on 2036-05-01")
     expect result.exit_code == 3
-    expect result.stderr == "firewood: B3 has no drying months. Enter: drying birch 25cm N months\n"
+    expect result.stderr
+      == "firewood: B3 has no drying months by this date. Enter: drying birch 25cm N months\n"
     expect result.stdout.contains("birch 25cm   0.000   1.000\n")
   })
 }
@@ -124,4 +127,62 @@ test "every loss has a line, however small, and the balance adds up" with scenar
 
     expect run_command("yard losses --on 2026-04-30").stdout.contains("There are no losses.")
   })
+}
+
+test "the first entry starts a book, and one with no date is for today" with scenarios {
+  with_book("", () => {
+    expect run_command("new add buy L1 mänd 2,5 solid")
+      == CommandResult { stdout: "Added line 1: {today()} buy L1 mänd 2,5 solid\n" }
+    expect read_file("new") == "{today()} buy L1 mänd 2,5 solid\n"
+  })
+}
+
+test "an entry is added on a line of its own, and says what it lost or found" with scenarios {
+  with_book(spring + "# summer", () => {
+    expect run_command("yard add 2026-04-01 measure B1 9 stacked").stdout
+      == "Added line 13: 2026-04-01 measure B1 9 stacked\nLost 0.700 solid m³: unexplained\n"
+    expect read_file("yard") == spring + "# summer\n2026-04-01 measure B1 9 stacked\n"
+    expect run_command("yard add '2026-07-01 measure B1 9.1 stacked'").stdout
+      .ends_with("That's 0.070 solid m³ above the book, and isn't added to it\n")
+  })
+}
+
+table Refused | entry: Str                                   | message: Str {
+  too_much    | "2026-06-01 lose B1 11 stacked because fire" | "B1 has only 10.000 stacked"
+  far_ahead   | "9000-06-01 lose B1 11 stacked because fire" | "B1 has only 10.000 stacked"
+  backdated   | "2026-04-01 lose L1 9 solid because rot"     | "line 10 wouldn't hold: L1 has only 4.000 solid"
+  two_lines   | "'2026-06-01 buy L3 ash 1 solid\n#'"         | "an entry has to be one line of plain text"
+}
+
+test "a refused entry leaves the book as it was" with scenarios {
+  refusal = each(Refused.all)
+  with_book(spring, () => {
+    expect run_command("yard add {refusal.entry}")
+      == CommandResult { exit_code: 1, stderr: "firewood: not added: {refusal.message}\n" }
+    expect read_file("yard") == spring
+  })
+}
+
+test "add by itself lists the forms of the entries" with scenarios {
+  with_book("", () => {
+    expect run_command("new add").stdout.contains("[DATE] buy LOGS SPECIES AMOUNT solid\n")
+    expect read_file("new") is none
+  })
+}
+
+// There are only enough logs for one of the two that take them.
+table Concurrent | arguments: Str {
+  split          | "yard add 2026-06-01 split L1 5 solid into B3 50cm loose"
+  lose           | "yard add 2026-06-01 lose L1 5 solid because theft"
+  buy            | "yard add 2026-06-02 buy L3 birch 5 solid"
+  report         | "yard losses --on 2026-07-01"
+}
+
+test "two commands at once act as if one ran after the other" with scenarios {
+  (first, second) = (each(Concurrent.all), each(Concurrent.all))
+  with_book(spring, () => check_concurrent(first.arguments, second.arguments))
+}
+
+test "whatever fails, an entry is in the book whole or not at all" with scenarios {
+  with_book(spring, () => check_all_or_nothing("yard add 2026-06-01 buy L3 birch 5 solid"))
 }

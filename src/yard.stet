@@ -31,11 +31,11 @@ pub fn Yard.apply(edit self, entry: Entry) {
 }
 
 pub fn missing_factor(batch: Batch, measure: Measure) -> Text {
-  "{batch.name} has no {measure} factor. Enter: factor {batch.kind} {measure} FACTOR"
+  "{batch.name} has no {measure} factor by this date. Enter: factor {batch.kind} {measure} FACTOR"
 }
 
 pub fn missing_drying(batch: Batch) -> Text {
-  "{batch.name} has no drying months. Enter: drying {batch.kind} N months"
+  "{batch.name} has no drying months by this date. Enter: drying {batch.kind} N months"
 }
 
 fn Yard.batch(self, name: Str) -> read Batch {

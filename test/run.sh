@@ -18,12 +18,15 @@ expect_text() {
   grep -qF -- "$2" "$1" || { echo "expected '$2' in $1, but got: $(cat "$1")"; exit 1; }
 }
 
-cat > yard.txt <<BOOK
-2026-03-01 factor birch 50cm loose 0.4
-2026-03-01 drying birch 50cm 6 months
-2026-03-01 buy L1 birch 20 solid
-2026-03-01 split L1 8 solid into B1 50cm stacked
-BOOK
+add() { expect_exit 0 "$PROGRAM" yard.txt add "$@"; }
+
+add 2026-03-01 factor birch 50cm loose 0.4
+add 2026-03-01 drying birch 50cm 6 months
+add 2026-03-01 buy L1 birch 20 solid
+add 2026-03-01 split L1 8 solid into B1 50cm stacked
+expect_exit 1 "$PROGRAM" yard.txt add move B1 all stacked into 21 loose
+expect_text err 'that would create wood'
+
 expect_exit 0 "$PROGRAM" yard.txt stock --in loose
 expect_text out 'all         20.000  20.000'
 
