@@ -3,6 +3,7 @@ import time { Date }
 import unicode
 import ./batches { Centimetres, Figure, Kind }
 import ./measures { Entered, Measure }
+import ./orders { Order }
 import ./words { Quantity, Words, mistake }
 
 // What a factor or a drying time is given for.
@@ -27,6 +28,9 @@ pub data Split {
 // Restacking, bagging or throwing loose.
 pub data Move { batch: Text, source: Source, target: Target, reason: Text? }
 
+// With no quantity, it's all that the order still needs. `packing` is how that wood was kept.
+pub data Delivery { order: Text, quantity: Quantity?, batch: Text, packing: Measure }
+
 pub type Action =
   | figure(Subject, Figure)
   | buy(logs: Text, species: Text, solid: Entered)
@@ -34,6 +38,9 @@ pub type Action =
   | move(Move)
   | measure(name: Text, found: Quantity, reason: Text?)
   | lose(name: Text, source: Source, reason: Text)
+  | order(name: Text, Order)
+  | deliver(Delivery)
+  | cancel(order: Text)
 
 pub data Entry { date: Date, action: Action }
 
@@ -45,6 +52,9 @@ pub table Verb | form: Str {
   move         | "BATCH [AMOUNT|all] MEASURE into [AMOUNT] MEASURE [because REASON]"
   measure      | "BATCH|LOGS AMOUNT MEASURE [because REASON]"
   lose         | "BATCH|LOGS AMOUNT|all MEASURE because REASON"
+  order        | "ORDER SPECIES LENGTH AMOUNT MEASURE dry|any [for DATE]"
+  deliver      | "ORDER [AMOUNT MEASURE] from BATCH MEASURE"
+  cancel       | "ORDER"
 }
 
 // Returns none for a line that's blank or has only a comment.
@@ -78,6 +88,9 @@ fn read_action(verb: Verb, edit words: Words) -> Action {
       source = read_source(edit words)
       :lose(name, source, words.reason() else fail mistake("expected 'because' and a reason"))
     }
+    :order => :order(words.name("a name for the order"), read_order(edit words))
+    :deliver => :deliver(read_delivery(edit words))
+    :cancel => :cancel(words.name("an order"))
   }
 
   words.end()
@@ -87,10 +100,14 @@ fn read_action(verb: Verb, edit words: Words) -> Action {
 // "Mänd" and "mänd" are one species, however the ä was typed.
 fn read_species(edit words: Words) -> Text { unicode.name_key(words.name("a species")) }
 
+fn read_kind(edit words: Words) -> Kind {
+  Kind { species: read_species(edit words), length: words.length() }
+}
+
 // Two words follow the subject, so there's a length if more than three are left.
 fn read_subject(edit words: Words) -> Subject {
   if words.left() <= 3 { return :batch(words.name("a species or a batch")) }
-  :kind(Kind { species: read_species(edit words), length: words.length() })
+  :kind(read_kind(edit words))
 }
 
 fn read_purchase(edit words: Words) -> Action {
@@ -131,4 +148,22 @@ fn read_move(edit words: Words) -> Move {
   source = read_source(edit words)
   words.keyword("into")
   Move { batch, source, target: read_target(edit words), reason: words.reason() }
+}
+
+fn read_order(edit words: Words) -> Order {
+  kind = read_kind(edit words)
+  quantity = words.quantity()
+  needs_dry = words.next("'dry' or 'any'", word => {
+    if word is "dry" | "any" { word == "dry" } else { none }
+  })
+
+  wanted_on: Date? = if words.skip("for") { words.date() } else { none }
+  Order { kind, due: quantity.amount, measure: quantity.measure, needs_dry, wanted_on }
+}
+
+fn read_delivery(edit words: Words) -> Delivery {
+  order = words.name("an order")
+  quantity: Quantity? = if words.is_at_number() { words.quantity() } else { none }
+  words.keyword("from")
+  Delivery { order, quantity, batch: words.name("a batch"), packing: words.packing() }
 }

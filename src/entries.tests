@@ -50,3 +50,11 @@ test "a refusal says what was expected, and how the entry is written" {
 test "any text after a verb is read or refused" (verb: Verb, rest: Text) {
   _ = action_of("{verb.name} {rest}") catch Mistake(e) { expect e.message.contains("Write: ") }
 }
+
+test "an order has to say whether it's for dry wood" {
+  expect action_of("order Mari birch 50cm 5 loose dry for 2026-11-01") is :order("Mari", order)
+    and order.needs_dry
+    and order.wanted_on == Date.of(2026, 11, 1)
+  expect action_of("order Mari birch 50cm 5 loose any") is :order(_, other) and not other.needs_dry
+  expect refusal("2026-03-01 order Mari birch 50cm 5 loose").starts_with("expected 'dry' or 'any'")
+}

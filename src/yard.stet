@@ -1,9 +1,10 @@
 // The state of the yard, and what each entry of the book does to it.
 import time { Date }
 import ./batches { Batch, Batches, Figure, Kind, SplitDate }
-import ./entries { Entry, Move, Source, Split, Subject, Target }
+import ./entries { Delivery, Entry, Move, Source, Split, Subject, Target }
 import ./ledger { Ledger, Occasion, Pile }
 import ./measures { Amount, Factor, Measure, Solid, from_solid, solid_text, to_solid }
+import ./orders { Order }
 import ./words { Quantity, mistake }
 
 pub type Yard {
@@ -11,6 +12,8 @@ pub type Yard {
   pub readonly logs: Map<Text, Text> = Map(),
   pub readonly batches: Batches = Batches.new(),
   pub readonly ledger: Ledger = Ledger.new(),
+  // In the order in which they were placed.
+  pub readonly orders: Map<Text, Order> = Map(),
 }
 
 pub fn Yard.new() -> Yard { Yard {} }
@@ -27,6 +30,9 @@ pub fn Yard.apply(edit self, entry: Entry) {
     :move(move) => @move(move, entry.date)
     :measure(name, found, reason) => @measure(name, found, reason, entry.date)
     :lose(name, source, reason) => @lose(name, source, reason, entry.date)
+    :order(name, order) => @place_order(name, order)
+    :deliver(delivery) => @deliver(delivery, entry.date)
+    :cancel(name) => @cancel(name)
   }
 }
 
@@ -114,6 +120,57 @@ fn Yard.lose(edit self, name: Str, source: Source, reason: Str, date: Date) {
   wood = @portion(name, source) else fail mistake("say how much was lost, or 'all'")
   @check_can_take(pile, wood)
   @ledger.write_off(pile, wood, Occasion { date, activity: :writing_off, reason })
+}
+
+fn Yard.place_order(edit self, name: Str, order: Order) {
+  if @orders.has(name) { fail mistake("there's already an order {name}") }
+  @orders[name] = order
+}
+
+fn Yard.open_order(self, name: Str) -> read Order {
+  order = @orders.get(name) else fail mistake("there's no order {name} by this date")
+  if order.due == 0 { fail mistake("order {name} has been filled or cancelled") }
+  order
+}
+
+fn Yard.cancel(edit self, name: Str) {
+  _ = @open_order(name)
+  @orders[name].due = 0
+}
+
+fn Yard.deliver(edit self, delivery: Delivery, date: Date) {
+  // A customer never gets another kind of wood, or wet wood in place of dry.
+  claim if succeeds {
+    (old @orders).get(delivery.order) is some(order)
+      and @batches.by_name.get(delivery.batch) is some(batch)
+      and batch.kind == order.kind
+      and (not order.needs_dry or batch.is_dry(date))
+  }
+
+  order = @open_order(delivery.order)
+  batch = @batch(delivery.batch)
+  if order.objection(batch, date) is some(objection) {
+    fail mistake(match objection {
+      :other_kind => "the order is for {order.kind}, but {batch.name} is {batch.kind}"
+      :not_dry => {
+        dry_on = batch.dry_on() else fail mistake(missing_drying(batch))
+        "the order is for dry wood, but {batch.name} isn't dry until {dry_on}"
+      }
+    })
+  }
+
+  due = Quantity { amount: order.due, measure: order.measure }
+  sent = delivery.quantity else due
+  if sent.measure != due.measure or sent.amount > due.amount {
+    fail mistake("the order has {due} to go, which doesn't cover {sent}")
+  }
+
+  factor = batch.factor(sent.measure) else fail mistake(missing_factor(batch, sent.measure))
+  pile = Pile { name: delivery.batch, measure: delivery.packing }
+  wood = to_solid(sent.amount, factor)
+  @check_can_take(pile, wood)
+  @ledger.deliver(pile, wood) catch _ { panic("the pile was checked to hold that much") }
+  @orders[delivery.order].due -= sent.amount
 }
 
 // Returns the wood that a source names, or none if that depends on what it goes into.

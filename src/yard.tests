@@ -120,3 +120,44 @@ test "a write-off needs wood, an amount and a reason" {
   expect refusal(["lose B1 stacked because rot"]) == "say how much was lost, or 'all'"
   expect refusal(["lose B1 1 stacked"]).starts_with("expected 'because' and a reason")
 }
+
+const any_order = "order Mari birch 50cm 5 loose any"
+const dry_order = "order Mari birch 50cm 5 loose dry"
+
+test "a delivery is converted by the batch's factor for the order's measure" {
+  part = yard_after([any_order, "deliver Mari 2 loose from B1 stacked"])
+  expect part.held("B1", :stacked) == 6.2 and part.orders["Mari"].due == 3
+  whole =
+    yard_after([any_order, "deliver Mari 2 loose from B1 stacked", "deliver Mari from B1 stacked"])
+  expect whole.ledger.delivered == 2 and whole.orders["Mari"].due == 0 and whole.lost() == []
+}
+
+test "dry wood is only delivered from a batch that's dry that day" {
+  delivery = "deliver Mari from B1 stacked"
+  expect refusal([dry_order, delivery])
+    == "the order is for dry wood, but B1 isn't dry until 2026-09-01"
+  expect refusal([dry_order, "drying B1 2 months", delivery]) == "accepted"
+  expect refusal([
+    "split L1 1 solid into B2 30cm loose",
+    "order Jaan birch 30cm 1 solid dry",
+    "deliver Jaan from B2 loose",
+  ]).starts_with("B2 has no drying months")
+}
+
+test "a delivery has to fit its order and its pile" {
+  expect refusal([any_order, "deliver Mari 6 loose from B1 stacked"])
+    == "the order has 5.000 loose to go, which doesn't cover 6.000 loose"
+  expect refusal([any_order, "deliver Mari 1 stacked from B1 stacked"]).contains("doesn't cover")
+  expect refusal([any_order, "deliver Mari from B1 loose"]) == "B1 has only 0.000 loose"
+  expect refusal(["order Jaan alder 50cm 1 solid any", "deliver Jaan from B1 stacked"])
+    == "the order is for alder 50cm, but B1 is birch 50cm"
+  expect refusal(["order Jaan birch 50cm 1 bag60 any", "deliver Jaan from B1 stacked"])
+    .starts_with("B1 has no bag60 factor")
+}
+
+test "an order is placed once, and closed once" {
+  expect refusal([any_order, any_order]) == "there's already an order Mari"
+  expect refusal(["cancel Mari"]) == "there's no order Mari by this date"
+  expect refusal([any_order, "cancel Mari", each("cancel Mari", "deliver Mari from B1 stacked")])
+    == "order Mari has been filled or cancelled"
+}

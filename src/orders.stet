@@ -1,0 +1,22 @@
+// A customer's order, and which wood may fill it.
+import time { Date }
+import ./batches { Batch, Kind }
+import ./measures { Entered, Measure }
+
+pub data Order {
+  kind: Kind,
+  // What's still to be delivered, which is 0 once the order is filled or cancelled.
+  due: Entered,
+  measure: Measure,
+  needs_dry: Bool,
+  // The customer doesn't want it before this day.
+  wanted_on: Date?,
+}
+
+pub type Objection = other_kind | not_dry
+
+// Returns why the order can't take wood from this batch on this day, or none if it can.
+pub fn Order.objection(self, batch: Batch, date: Date) -> Objection? {
+  if batch.kind != @kind { return :other_kind }
+  if @needs_dry and not batch.is_dry(date) { :not_dry } else { none }
+}
