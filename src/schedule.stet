@@ -1,0 +1,132 @@
+// Dates an order, and sets wood aside for it.
+import time { Date, DayNumber }
+import ./batches { Batch }
+import ./measures { Amount, Solid, from_solid, to_solid }
+import ./orders { Order }
+
+// `free` is the wood of the batch that no order has been promised yet.
+pub data Lot { batch: Batch, free: Solid } where free >= 0
+
+// What one lot can give to one order, in the order's measure, from a certain day.
+data Offer { from: DayNumber, amount: Amount } where amount >= 0
+
+const last_day: DayNumber = Date { year: 9999, month: 12, day: 31 }.day_number()
+
+// How much of an order a lot could fill on this day.
+spec fn usable(lot: Lot, order: Order, day: Int) -> Amount {
+  is_ready = not order.needs_dry or (lot.batch.dry_on() is some(date) and date.day_number() <= day)
+  if is_ready and lot.batch.factor(order.measure) is some(factor) {
+    from_solid(lot.free, order.measure, factor)
+  } else {
+    0
+  }
+}
+
+fn offer(lot: Lot, order: Order, start: DayNumber) -> Offer {
+  claim every day in start..=last_day { result.by(day) == usable(lot, order, day) }
+
+  nothing = Offer { from: start, amount: 0 }
+  amount = lot.batch.convert(lot.free, order.measure) else return nothing
+  if not order.needs_dry { return Offer { from: start, amount } }
+  dry_on = lot.batch.dry_on() else return nothing
+  Offer { from: dry_on.day_number(), amount }
+}
+
+fn Offer.by(self, day: Int) -> Amount {
+  if @from <= day { @amount } else { 0 }
+}
+
+// Returns the first day, from `start` on, by which the offers add up to what's wanted.
+fn earliest(offers: [Offer], wanted: Amount, start: DayNumber) -> DayNumber? {
+  claim if result is some(day) {
+    day >= start
+      and offers.sum(each => each.by(day)) >= wanted
+      and (day == start or offers.sum(each => each.by(day - 1)) < wanted)
+  } else {
+    offers.sum(each => each.by(last_day)) < wanted
+  }
+
+  if offers.sum(each => each.by(last_day)) < wanted { return none }
+  var low: DayNumber = start, high: DayNumber = last_day
+  while low < high {
+    invariant start <= low <= high and offers.sum(each => each.by(high)) >= wanted
+    invariant low == start or offers.sum(each => each.by(low - 1)) < wanted
+
+    middle = low + (high - low) / 2
+    if offers.sum(each => each.by(middle)) >= wanted { high = middle } else { low = middle + 1 }
+  }
+
+  low
+}
+
+// Takes what's wanted from the offers that stand on this day, beginning with the first.
+fn draw(offers: [Offer], wanted: Amount, day: DayNumber) -> List<Amount> {
+  require wanted >= 0
+  claim result.size == offers.size
+  claim every at, amount in result { 0 <= amount <= offers[at].by(day) }
+  claim result.sum() == min(wanted, offers.sum(each => each.by(day)))
+
+  var amounts = List<Amount>(), left = wanted
+  for at, next in offers {
+    invariant amounts.size == at and left >= 0 and amounts.sum() + left == wanted
+    invariant amounts.sum() == min(wanted, offers[..at].sum(each => each.by(day)))
+    invariant every done, amount in amounts { 0 <= amount <= offers[done].by(day) }
+
+    amount = min(left, next.by(day))
+    amounts.push(amount)
+    left -= amount
+  }
+
+  amounts
+}
+
+// `amounts` has what each lot gives. With no day, they're all that there is, and not enough.
+pub data Reservation { day: DayNumber?, amounts: List<Amount> }
+
+// Dates an order that can't be delivered before `start`. The lots are all of the order's kind, and
+// are drawn on in the order given.
+pub fn plan(lots: [Lot], order: Order, start: DayNumber) -> Reservation {
+  claim result.amounts.size == lots.size
+
+  // The order is filled in full on its day, and only from wood that's free, and dry if it has to
+  // be.
+  claim if result.day is some(day) { day >= start and result.amounts.sum() == order.due }
+  claim every at, amount in result.amounts {
+    0 <= amount <= usable(lots[at], order, result.day else last_day)
+  }
+
+  // There's too little on every earlier day, or on every day if it has none.
+  claim every day in start..(result.day.map(found => Int(found)) else last_day + 1) {
+    lots.sum(lot => usable(lot, order, day)) < order.due
+  }
+
+  offers = lots.map(lot => offer(lot, order, start))
+  day = earliest(offers, order.due, start)
+  Reservation { day, amounts: draw(offers, order.due, day else last_day) }
+}
+
+// Plans an order, and takes its wood out of what later orders can have.
+pub fn reserve(edit lots: List<Lot>, order: Order, start: DayNumber) -> Reservation {
+  claim identical(result, plan(old lots, order, start))
+  claim lots.size == (old lots).size
+  claim every at, lot in lots {
+    identical(lot.batch, (old lots)[at].batch)
+      and lot.free == (old lots)[at].free - wood_for(lot.batch, result.amounts[at], order)
+  }
+
+  // No batch is promised more wood than it has.
+  claim every at, lot in old lots { wood_for(lot.batch, result.amounts[at], order) <= lot.free }
+
+  reservation = plan(lots, order, start)
+  for at, edit lot in lots {
+    lot.free -= wood_for(lot.batch, reservation.amounts[at], order)
+  }
+
+  reservation
+}
+
+// A batch that has no factor for the order is never drawn on.
+fn wood_for(batch: Batch, amount: Amount, order: Order) -> Solid {
+  if amount == 0 { return 0 }
+  to_solid(amount, batch.factor(order.measure) else panic("a batch with no factor offers nothing"))
+}
