@@ -9,6 +9,7 @@ import zone
 import ./adding { NotAdded }
 import ./book { BadLine, Book }
 import ./entries { Verb }
+import ./forecast
 import ./losses
 import ./measures { Measure }
 import ./report { Report }
@@ -22,6 +23,7 @@ type Command =
   | add(entry: List<Text>)  // check an entry and add it to the book. With none, list their forms
   | stock(StockOptions)     // print what's in the yard
   | losses(DayOption)       // print every loss, and which are unexplained
+  | orders(DayOption)       // print the earliest delivery date for each open order
 
 data StockOptions {
   measure: Measure = :solid,  // solid, stacked, loose or a bag size such as bag40
@@ -88,6 +90,7 @@ fn run(path: Path, command: Command) -> u8 {
       print_report(path, options.on, (yard, date) => stock.report(yard, date, options.measure))
     :losses(options) =>
       print_report(path, options.on, (yard, date) => losses.report(yard.ledger, date))
+    :orders(options) => print_report(path, options.on, forecast.report)
   }
 }
 

@@ -186,3 +186,67 @@ test "two commands at once act as if one ran after the other" with scenarios {
 test "whatever fails, an entry is in the book whole or not at all" with scenarios {
   with_book(spring, () => check_all_or_nothing("yard add 2026-06-01 buy L3 birch 5 solid"))
 }
+
+test "each open order gets its earliest date from the wood that earlier ones leave" with scenarios {
+  orders = """
+    2026-06-01 order Kool birch 50cm 20 loose dry for 2026-10-15
+    2026-06-02 order Mari birch 50cm 100 bag40 dry
+    2026-06-03 order Peeter birch 50cm 5 loose dry
+    2026-06-04 order Saun alder 30cm 2 stacked any
+    2026-06-05 order Jaan alder 30cm 4 stacked dry
+    2026-06-06 order Liis ash 50cm 1 solid any for 2026-12-01
+    2026-06-07 cancel Peeter
+    2026-06-07 deliver Saun 0.5 stacked from A1 stacked
+    """
+  with_book(spring + orders, () => {
+    expect run_command("yard orders --on 2026-07-01") == CommandResult {
+      stdout: """
+        Open orders on 2026-07-01
+
+        Order  Wood            To deliver     Wanted      Earliest         From
+        Kool   birch 50cm dry  20.000 loose   2026-10-15  2026-11-01 late  B2 12.000, B1 8.000
+        Mari   birch 50cm dry  100 bag40                  2026-09-30       B1 100
+        Saun   alder 30cm any  1.500 stacked              2026-07-01       A1 1.500
+        Jaan   alder 30cm dry  4.000 stacked              short by 1.000   A1 3.000
+        Liis   ash 50cm any    1.000 solid    2026-12-01  short by 1.000
+
+        """,
+    }
+
+    expect run_command("yard orders --on 2026-05-31").stdout.contains("There are no open orders.")
+  })
+}
+
+test "an order isn't dated from a batch that lacks a figure" with scenarios {
+  orders = """
+    2026-06-01 order Mari alder 30cm 1 loose any
+    2026-06-01 split L1 1 solid into B3 25cm loose
+    2026-06-01 split L1 1 solid into B4 25cm loose
+    2026-06-01 drying B4 2 months
+    2026-06-01 order Jaan birch 25cm 1 solid dry
+    """
+  with_book(spring + orders, () => {
+    expect run_command("yard orders --on 2026-07-01") == CommandResult {
+      exit_code: 3,
+      stdout: """
+        Open orders on 2026-07-01
+
+        Order  Wood            To deliver   Wanted  Earliest    From
+        Mari   alder 30cm any  1.000 loose          unknown     A1 not counted
+        Jaan   birch 25cm dry  1.000 solid          2026-08-01  B4 1.000, B3 not counted
+
+        """,
+      stderr: """
+        firewood: A1 has no loose factor by this date. Enter: factor alder 30cm loose FACTOR
+        firewood: B3 has no drying months by this date. Enter: drying birch 25cm N months
+
+        """,
+    }
+  })
+}
+
+test "of the batches that are dry, the oldest is sold first" with scenarios {
+  with_book(spring + "2026-12-01 order Mari birch 50cm 8 solid dry", () => {
+    expect run_command("yard orders --on 2026-12-01").stdout.ends_with("B1 7.000, B2 1.000\n")
+  })
+}
