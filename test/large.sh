@@ -1,0 +1,34 @@
+#!/bin/sh
+# Runs each command on a book that's far larger than a real yard's: 5,000 batches of one kind and
+# 2,000 open orders for them, in 27,000 lines.
+set -e
+
+awk 'BEGIN {
+  print "2020-01-01 factor birch 50cm stacked 0.7"
+  print "2020-01-01 factor birch 50cm loose 0.4"
+  print "2020-01-01 factor birch 50cm bag40 0.025"
+  print "2020-01-01 drying birch 50cm 12 months"
+  for (i = 0; i < 5000; i++) {
+    date = sprintf("%d-%02d-%02d", 2020 + i % 7, 1 + i % 12, 1 + i % 28)
+    print date, "buy L" i, "birch 8 solid"
+    print date, "split L" i, "all solid into B" i, "50cm 11 stacked because sawdust"
+    print date, "move B" i, "stacked into 28 bag40"
+    print date, "measure B" i, "9x2x0.5 stacked"
+    print date, "lose B" i, "4 bag40 because torn"
+  }
+  for (i = 0; i < 2000; i++) print "2026-12-31 order O" i, "birch 50cm 50 loose dry"
+}' > yard.txt
+
+"$PROGRAM" yard.txt add 2026-12-31 measure B0 8 stacked > out
+grep -q 'Lost 0.700 solid' out
+
+"$PROGRAM" yard.txt losses --on 2026-12-31 > out
+grep -q '^Unexplained losses *3500.700$' out
+grep -q '^In the yard *34499.300$' out
+
+"$PROGRAM" yard.txt stock --in loose --on 2026-12-31 > out
+grep -q '^all .* 86248.250$' out
+
+# That's enough for 1,724 orders of 50.
+"$PROGRAM" yard.txt orders --on 2026-12-31 > out
+test "$(grep -c 'short by' out)" = 276
