@@ -127,6 +127,8 @@ pub fn reserve(edit lots: List<Lot>, order: Order, start: DayNumber) -> Reservat
 
 // A batch that has no factor for the order is never drawn on.
 fn wood_for(batch: Batch, amount: Amount, order: Order) -> Solid {
+  claim result.units == amount.units * (batch.factor(order.measure) else 0).units
+
   if amount == 0 { return 0 }
   to_solid(amount, batch.factor(order.measure) else panic("a batch with no factor offers nothing"))
 }
