@@ -21,3 +21,26 @@ SPEC.md is silent on these. Each has the answer that the program gives today.
 5. An order's date is the first day on which the wood that earlier orders left can fill it.
 6. A batch is converted by its own factors. If one is missing I'm told, and no other is borrowed.
 7. A refused entry leaves my book as it was, and an interrupted one is in it whole or not at all.
+
+## Other rules
+- Entries count in date order, and those of one day as they were written. But a factor or drying time
+  for a species and length counts from the start of its day.
+- A report leaves out entries dated after its day, and says so if that day wasn't given by `--on`.
+- Each splitting makes a new batch, and a batch's wood never moves to another.
+- Names of logs, batches and orders are single words, are case-sensitive and are never reused. A
+  species is a single word in any case.
+- Logs have no length, so they're only shown in solid m³, and they date no order until they're split.
+- Bags are whole, and each is filled from one batch. Wood that fills no bag stays where it was.
+- A batch's own bag factor can't change while it has such bags filled.
+- A factor can't put more solid wood in a measure than there's room for, such as 1.43 in a stacked m³.
+- Orders are served as they were placed. Each takes the wettest wood that will do, and of wood that's
+  already dry, the oldest. It may count on any of a batch's wood, however that's kept today.
+- An order is marked late if its earliest date is after the day that it's wanted.
+- A batch that lacks a figure isn't counted for an order that needs it. If the other batches can't
+  fill the order, its date is "unknown".
+- A stock total that would need a missing factor isn't printed. A batch with no drying months isn't dry.
+- A delivery may take wood that the forecast held for another order, since the book records what
+  happened. It can't be more than the order has left, or in another measure.
+- So that the arithmetic is exact, an amount has up to 3 decimals and is at most a billion, a factor
+  has up to 4, a bag holds up to 100,000 litres, drying takes up to 1,200 months, and wood is split
+  before the year 9900. The sides of stacks are multiplied and then rounded down to a litre.
