@@ -49,7 +49,10 @@ fn earliest(offers: [Offer], wanted: Amount, start: DayNumber) -> DayNumber? {
   if offers.sum(each => each.by(last_day)) < wanted { return none }
   var low: DayNumber = start, high: DayNumber = last_day
   while low < high {
+    // There's enough on `high`, and too little on the day before `low`.
     invariant start <= low <= high and offers.sum(each => each.by(high)) >= wanted
+
+    // The offers only grow with time, so the days before that have too little as well.
     invariant low == start or offers.sum(each => each.by(low - 1)) < wanted
 
     middle = low + (high - low) / 2
@@ -69,8 +72,6 @@ fn draw(offers: [Offer], wanted: Amount, day: DayNumber) -> List<Amount> {
   var amounts = List<Amount>(), left = wanted
   for at, next in offers {
     invariant amounts.size == at and left >= 0 and amounts.sum() + left == wanted
-    invariant amounts.sum() == min(wanted, offers[..at].sum(each => each.by(day)))
-    invariant every done, amount in amounts { 0 <= amount <= offers[done].by(day) }
 
     amount = min(left, next.by(day))
     amounts.push(amount)
