@@ -1,0 +1,247 @@
+// A plain model of the yard, written from README.md and NOTES.md. It calls none of the real code.
+//
+// Everything is an Int: amounts are in thousandths, factors in ten-thousandths, and so wood is in
+// ten-millionths of a solid cubic metre.
+import time { Date }
+
+pub type Form = solid | stacked | loose | bag40 | bag500
+
+pub fn Form.is_bag(self) -> Bool { self is :bag40 | :bag500 }
+
+// The smallest amount: a bag or a litre.
+pub fn Form.least(self) -> Int {
+  if @is_bag() { 1000 } else { 1 }
+}
+
+pub data Wood { species: Text, length: Int }
+pub data PlainOrder { wood: Wood, due: Int, form: Form, is_dry: Bool, wanted_on: Date? }
+
+// What a splitting or a move took, and what it made.
+pub data Change { taken: Int, from: Form, made: Int, onto: Form }
+
+pub type Step =
+  | factor(Wood, Form, Int)
+  | own_drying(batch: Text, months: Int)
+  | buy(logs: Text, species: Text, amount: Int)
+  | split(logs: Text, batch: Text, length: Int, Change)
+  | move(batch: Text, Change)
+  | measure(name: Text, found: Int, Form)
+  | order(name: Text, PlainOrder)
+  | deliver(order: Text, batch: Text, Form)
+
+pub data Dated { date: Date, step: Step }
+
+pub data PlainBatch { wood: Wood, split_on: Date, factors: Map<Form, Int>, months: Int? }
+pub data PlainLoss { date: Date, name: Text, form: Form, wood: Int }
+
+pub data PlainYard {
+  factors: Map<Wood, Map<Form, Int>> = Map(),
+  logs: Map<Text, Text> = Map(),
+  batches: Map<Text, PlainBatch> = Map(),
+  piles: Map<(Text, Form), Int> = Map(),
+  orders: Map<Text, PlainOrder> = Map(),
+  losses: List<PlainLoss> = [],
+}
+
+pub data Refused {}
+
+fn need(condition: Bool) {
+  if not condition { fail Refused {} }
+}
+
+// Returns the yard at the end of a day, or fails if an entry up to then doesn't hold.
+pub fn replay(entries: [Dated], last: Date) -> PlainYard {
+  var yard = PlainYard {}
+  for date in Set.of(entries.map(entry => entry.date)).keys().sorted() {
+    if date > last { break }
+    steps = entries.filter(entry => entry.date == date).map(entry => entry.step)
+    for step in steps.filter(is_standard) { yard.apply(step, date) }
+    for step in steps.filter(one => not is_standard(one)) { yard.apply(step, date) }
+  }
+
+  yard
+}
+
+fn is_standard(step: Step) -> Bool { step is :factor(_, _, _) }
+
+fn PlainYard.apply(edit self, step: Step, date: Date) {
+  match step {
+    :factor(wood, form, factor) => {
+      @factors.get_or_insert(wood, Map())[form] = factor
+      for _, edit batch in @batches {
+        if batch.wood == wood and not batch.factors.has(form) { batch.factors[form] = factor }
+      }
+    }
+    :own_drying(name, months) => {
+      need(@batches.has(name))
+      @batches[name].months = months
+    }
+    :buy(logs, species, amount) => {
+      need(not @logs.has(logs) and not @batches.has(logs))
+      @logs[logs] = species
+      @piles[(logs, :solid)] = amount * 10_000
+    }
+    :split(logs, name, length, change) => {
+      need(@logs.has(logs) and not @logs.has(name) and not @batches.has(name))
+      wood = Wood { species: @logs[logs], length }
+      factors = @factors.get(wood) else Map()
+      @batches[name] = PlainBatch { wood, split_on: date, factors, months: none }
+      @change(logs, name, change, date)
+    }
+    :move(name, change) => {
+      need(@batches.has(name))
+      @change(name, name, change, date)
+    }
+    :measure(name, found, form) => {
+      missing = @held(name, form) - found * @factor(name, form)
+      if missing > 0 {
+        @remove(name, form, missing)
+        @losses.push(PlainLoss { date, name, form, wood: missing })
+      }
+    }
+    :order(name, order) => {
+      need(not @orders.has(name))
+      @orders[name] = order
+    }
+    :deliver(name, from, form) => {
+      order = @orders.get(name) else fail Refused {}
+      batch = @batches.get(from) else fail Refused {}
+      need(order.due > 0 and order.accepts(batch, date))
+      @remove(from, form, order.due * (batch.factor(order.form) else fail Refused {}))
+      @orders[name].due = 0
+    }
+  }
+}
+
+pub fn PlainYard.held(self, name: Str, form: Form) -> Int { @piles.get((Text(name), form)) else 0 }
+
+pub fn PlainYard.stock(self, name: Str) -> Int { Form.all.sum(form => @held(name, form)) }
+
+// Logs are only solid, and split wood never is.
+pub fn PlainYard.factor(self, name: Str, form: Form) -> Int {
+  if @logs.has(name) and form == :solid { return 10_000 }
+  @batches.get(name)?.factors.get(form) else fail Refused {}
+}
+
+fn PlainYard.remove(edit self, name: Str, form: Form, wood: Int) {
+  need(wood <= @held(name, form))
+  if form.is_bag() { need(wood % (1000 * @factor(name, form)) == 0) }
+  @piles[(Text(name), form)] -= wood
+}
+
+fn PlainYard.change(edit self, source: Str, target: Str, change: Change, date: Date) {
+  taken = change.taken * @factor(source, change.from)
+  made = change.made * @factor(target, change.onto)
+  need(made <= taken)
+  @remove(source, change.from, taken)
+  @piles.get_or_insert((Text(target), change.onto), 0) += made
+  if made < taken {
+    @losses.push(PlainLoss { date, name: source, form: change.from, wood: taken - made })
+  }
+}
+
+pub fn PlainBatch.factor(self, form: Form) -> Int? {
+  if form == :solid { 10_000 } else { @factors.get(form) }
+}
+
+// It's the same day of a later month, or that month's last day.
+pub fn PlainBatch.dry_on(self) -> Date? {
+  count = @split_on.year * 12 + @split_on.month - 1 + try @months
+  for day in reverse 1..=@split_on.day {
+    if Date.of(count / 12, count % 12 + 1, day) is some(date) { return date }
+  }
+
+  none
+}
+
+pub fn PlainBatch.is_dry(self, date: Date) -> Bool { @dry_on() is some(dry_on) and dry_on <= date }
+
+fn PlainOrder.accepts(self, batch: PlainBatch, date: Date) -> Bool {
+  batch.wood == @wood and (not @is_dry or batch.is_dry(date))
+}
+
+pub data Promise { name: Text, date: Date?, draws: List<(Text, Int)> }
+
+pub const end_of_time = Date { year: 9999, month: 12, day: 31 }
+
+// Serves the open orders in turn, each from what the earlier ones left.
+pub fn PlainYard.promises(self, today: Date) -> List<Promise> {
+  var free = Map.of(@batches.keys(), name => (name, @stock(name))), promises = List<Promise>()
+  for name, order in @orders {
+    if order.due == 0 { continue }
+
+    // Nothing changes but on a day when a batch becomes dry.
+    start = max(today, order.wanted_on else today)
+    days = @batches.filter_map((_, batch) => batch.dry_on()).filter(day => day > start) + [start]
+    date = days.filter(day => @draws(order, free, today, day).sum(one => one.1) == order.due).min()
+    draws = @draws(order, free, today, date else end_of_time)
+    for (batch, amount) in draws {
+      free[batch] -= amount * (@batches[batch].factor(order.form) else panic("it was drawn on"))
+    }
+
+    promises.push(Promise { name, date, draws })
+  }
+
+  promises
+}
+
+// Returns what the order would take on a day: the wettest wood first, and of dry wood the oldest.
+fn PlainYard.draws(
+  self,
+  order: PlainOrder,
+  free: Map<Text, Int>,
+  today: Date,
+  day: Date,
+) -> List<(Text, Int)> {
+  var left = order.due, draws = List<(Text, Int)>()
+  turns = @batches.keys().sorted_by(name => {
+    batch = @batches[name]
+    (-max(batch.dry_on() else end_of_time, today).day_number(), batch.split_on)
+  })
+
+  for name in turns {
+    if not order.accepts(@batches[name], day) { continue }
+    factor = @batches[name].factor(order.form) else continue
+    amount = min(left, free[name] / factor / order.form.least() * order.form.least())
+    if amount > 0 { draws.push((name, amount)) }
+    left -= amount
+  }
+
+  draws
+}
+
+// Writes a number that's counted in units of this many decimal places.
+pub fn decimal(units: Int, places: Int) -> Text {
+  "{units / 10.pow(places)}.{(units % 10.pow(places)).zero_pad(places)}"
+}
+
+pub fn Form.figure(self, amount: Int) -> Text {
+  if @is_bag() { "{amount / 1000}" } else { decimal(amount, 3) }
+}
+
+pub fn Form.quantity(self, amount: Int) -> Text { "{@figure(amount)} {@name}" }
+
+pub fn Wood.text(self) -> Text { "{@species} {@length}cm" }
+
+// Writes the entry as a line of the book.
+pub fn Dated.line(self) -> Text {
+  "{@date} " + match @step {
+    :factor(wood, form, factor) => "factor {wood.text()} {form.name} {decimal(factor, 4)}"
+    :own_drying(batch, months) => "drying {batch} {months} months"
+    :buy(logs, species, amount) => "buy {logs} {species} {Form.solid.quantity(amount)}"
+    :split(logs, batch, length, change) =>
+      "split {logs} {change.source()} into {batch} {length}cm {change.target()}"
+    :move(batch, change) => "move {batch} {change.source()} into {change.target()}"
+    :measure(name, found, form) => "measure {name} {form.quantity(found)}"
+    :order(name, order) => "order {name} {order.text()}"
+    :deliver(order, batch, form) => "deliver {order} from {batch} {form.name}"
+  }
+}
+
+fn Change.source(self) -> Text { @from.quantity(@taken) }
+fn Change.target(self) -> Text { @onto.quantity(@made) }
+
+fn PlainOrder.text(self) -> Text {
+  wanted = @wanted_on.map(date => " for {date}") else ""
+  "{@wood.text()} {@form.quantity(@due)} {if @is_dry { "dry" } else { "any" }}{wanted}"
+}
