@@ -2,7 +2,7 @@
 // refused by a litre or a bag.
 import random
 import time { Date }
-import ./plain { Change, Form, PlainOrder, PlainYard, Step, Wood }
+import ./plain { Change, Form, Part, PlainOrder, PlainYard, Step, Wood }
 
 pub type Dice { rng: random.Rng }
 
@@ -84,11 +84,26 @@ fn factor_or_any(yard: PlainYard, name: Str, form: Form) -> Int {
   yard.factor(name, form) catch _ { 5000 }
 }
 
+fn Dice.reason(edit self) -> Text? {
+  if @one_in(2) { "it settled" } else { none }
+}
+
+// Returns a part of a pile, and about how much wood that is.
+fn Dice.part(edit self, yard: PlainYard, name: Str, form: Form) -> (Part, Int) {
+  (held, factor) = (yard.held(name, form), factor_or_any(yard, name, form))
+  amount = @amount(held, factor, form)
+  match @rng.below(6) {
+    0 => (:all, held)
+    1 => (:left_out, held)
+    else => (:amount(amount), amount * factor)
+  }
+}
+
 fn Dice.change(edit self, yard: PlainYard, name: Str, factors: Map<Form, Int>) -> Change {
   (from, onto) = (@pile(yard, name), @packing())
-  factor = factor_or_any(yard, name, from)
-  taken = @amount(yard.held(name, from), factor, from)
-  Change { taken, from, made: @amount(taken * factor, factors.get(onto) else 5000, onto), onto }
+  (taken, wood) = @part(yard, name, from)
+  made: Int? = if @one_in(3) { none } else { @amount(wood, factors.get(onto) else 5000, onto) }
+  Change { taken, from, made, onto, reason: @reason() }
 }
 
 pub fn Dice.purchase(edit self, yard: PlainYard) -> Step {
@@ -109,22 +124,37 @@ fn Dice.order(edit self, date: Date) -> PlainOrder {
   PlainOrder { wood: @wood(), due, form, is_dry: not @one_in(3), wanted_on }
 }
 
+fn Dice.delivery(edit self, yard: PlainYard, batch: Str, pile: Form) -> Step {
+  name = @known(yard.orders.keys())
+  sent: (Int, Form)? = if yard.orders.get(name) is some(order) and not @one_in(3) {
+    form = if @one_in(10) { @form() } else { order.form }
+    (@amount(order.due, 1, form), form)
+  } else {
+    none
+  }
+
+  :deliver(name, sent, batch, if pile == :solid { :stacked } else { pile })
+}
+
 pub fn Dice.step(edit self, yard: PlainYard, date: Date) -> Step {
   batch = @known(yard.batches.keys())
   name = if @one_in(5) { @known(yard.logs.keys()) } else { batch }
-  order = @known(yard.orders.keys())
   (packing, pile) = (@packing(), @pile(yard, name))
-  match @rng.below(16) {
-    0 => :factor(@wood(), packing, @factor(packing))
-    1 | 2 => :own_drying(batch, @rng.between(0, 14))
-    3 => @purchase(yard)
-    4..=6 => @split(yard)
-    7 | 8 => :move(name, @change(yard, name, yard.batches.get(name)?.factors else Map()))
-    9 => {
+  match @rng.below(28) {
+    0 | 1 => :factor(@wood(), packing, @factor(packing))
+    2 | 3 => :drying(@wood(), @rng.between(0, 14))
+    4 | 5 => :own_factor(name, packing, @factor(packing))
+    6 => :own_drying(name, @rng.between(0, 14))
+    7 | 8 => @purchase(yard)
+    9..=13 => @split(yard)
+    14..=16 => :move(name, @change(yard, name, yard.batches.get(name)?.factors else Map()))
+    17 => {
       found = @amount(yard.held(name, pile), factor_or_any(yard, name, pile), pile)
-      :measure(name, if @one_in(10) { 0 } else { found }, pile)
+      :measure(name, if @one_in(10) { 0 } else { found }, pile, @reason())
     }
-    10..=12 => :order(@fresh("O", yard.orders.size), @order(date))
-    else => :deliver(order, name, if pile == :solid { packing } else { pile })
+    18 => :lose(name, @part(yard, name, pile).0, pile)
+    19..=22 => :order(@fresh("O", yard.orders.size), @order(date))
+    23 => :cancel(@known(yard.orders.keys()))
+    else => @delivery(yard, name, pile)
   }
 }

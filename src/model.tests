@@ -5,9 +5,11 @@ import ./adding
 import ./book { Book }
 import ./dice { Dice }
 import ./forecast
-import ./ledger { Pile }
+import ./ledger { Difference, Pile }
 import ./measures { Measure }
-import ./plain { Dated, Form, PlainYard, Promise, Refused, Step, Wood, end_of_time, replay }
+import ./plain {
+  Change, Dated, Form, PlainLoss, PlainYard, Promise, Refused, Step, Wood, end_of_time, replay,
+}
 
 const first_day = Date { year: 2027, month: 8, day: 1 }  // 29 February is half a year away.
 
@@ -43,7 +45,7 @@ fn random_books(edit dice: Dice) -> Books {
   }
 
   expect books.enter(first_day, dice.purchase(books.yard))
-  for _ in 0..60 {
+  for _ in 0..80 {
     days = dice.pick([0, 0, 0, 0, 20, 20, -60])
     date = if days == 0 { books.last_day } else { dice.day(books.last_day, days) }
     _ = books.enter(date, dice.step(books.yard, date))
@@ -53,6 +55,17 @@ fn random_books(edit dice: Dice) -> Books {
 }
 
 fn measure_of(form: Form) -> Measure { Measure.read(form.name) else panic("that's a measure") }
+
+fn plain_loss(loss: Difference) -> PlainLoss {
+  PlainLoss {
+    date: loss.occasion.date,
+    name: loss.pile.name,
+    form: Form.from_name("{loss.pile.measure}") else panic("that's a form"),
+    how: loss.occasion.activity.text,
+    wood: loss.wood.units,
+    reason: loss.occasion.reason,
+  }
+}
 
 fn Books.promises(self, date: Date) -> List<Promise> {
   forecast.forecasts(Book.parse(@text).yard_on(date), date).map(one => {
@@ -70,10 +83,7 @@ fn Books.compare(self, date: Date) {
     }
   }
 
-  expect real.ledger.losses.map(loss => (loss.occasion.date, loss.pile, loss.wood.units))
-    == plain.losses.map(loss => {
-      (loss.date, Pile { name: loss.name, measure: measure_of(loss.form) }, loss.wood)
-    })
+  expect real.ledger.losses.map(plain_loss) == plain.losses
 
   expect @promises(date) == plain.promises(date)
 }
@@ -110,4 +120,60 @@ test "every order that has a date can be delivered on it, all together" (seed: u
 
   expect Book.parse(text).yard_on(end_of_time).orders.filter((_, order) => order.due > 0).keys()
     == promises.filter(promise => promise.date is none).map(promise => promise.name)
+}
+
+// Names what's worth trying about an entry.
+fn features(step: Step) -> List<Text> {
+  match step {
+    :factor(_, _, _) => ["factor"]
+    :drying(_, _) => ["drying"]
+    :own_factor(_, _, _) => ["own factor"]
+    :own_drying(_, _) => ["own drying"]
+    :buy(_, _, _) => ["buy"]
+    :split(_, _, length, change) => ["split {length}cm", "split {shape(change)}"]
+    :move(_, change) => ["move {shape(change)}", "from {change.from.name}"]
+    :measure(_, _, _, _) => ["measure"]
+    :lose(_, part, _) => [if part is :all { "lose all" } else { "lose some" }]
+    :order(_, _) => ["order"]
+    :deliver(_, sent, _, _) => [if sent is none { "deliver the rest" } else { "deliver some" }]
+    :cancel(_) => ["cancel"]
+  }
+}
+
+fn shape(change: Change) -> Str {
+  match (change.taken, change.made) {
+    (:amount(_), some(_)) => "some into some"
+    (:amount(_), none) => "some"
+    (:all, some(_)) => "all into some"
+    (:all, none) => "all"
+    (:left_out, _) => "into some"
+  }
+}
+
+// The tests above would still pass if the dice drew little but entries that are refused.
+test "the random books have every sort of entry and forecast" {
+  set_time_limit(120s)
+  var seen = Set<Text>()
+  for seed in 0..20 {
+    var dice = Dice(u32(seed))
+    books = random_books(edit dice)
+    for entry in books.entries { seen.extend(features(entry.step)) }
+    if not books.entries.map(entry => entry.date).is_sorted() { _ = seen.add("backdated") }
+    for promise in books.yard.promises(books.last_day) {
+      start = max(books.last_day, books.yard.orders[promise.name].wanted_on else books.last_day)
+      if promise.date is some(date) and date > start { _ = seen.add("waits") }
+      if promise.date is none and promise.draws.size > 0 { _ = seen.add("short") }
+      if promise.draws.size > 1 { _ = seen.add("several batches") }
+    }
+  }
+
+  expected = """
+    factor, drying, own factor, own drying, buy, measure, lose all, lose some, order, cancel
+    split 30cm, split 50cm, from stacked, from loose, from bag40, from bag500
+    split some into some, split some, split all into some, split all, split into some
+    move some into some, move some, move all into some, move all, move into some
+    deliver the rest, deliver some, backdated, waits, short, several batches
+    """
+  expect seen.keys().sorted().join(", ")
+    == expected.replace("\n", ", ").split_text(", ").list().sorted().join(", ")
 }

@@ -16,26 +16,33 @@ pub fn Form.least(self) -> Int {
 pub data Wood { species: Text, length: Int }
 pub data PlainOrder { wood: Wood, due: Int, form: Form, is_dry: Bool, wanted_on: Date? }
 
+pub type Part = amount(Int) | all | left_out
+
 // What a splitting or a move took, and what it made.
-pub data Change { taken: Int, from: Form, made: Int, onto: Form }
+pub data Change { taken: Part, from: Form, made: Int?, onto: Form, reason: Text? }
 
 pub type Step =
   | factor(Wood, Form, Int)
+  | drying(Wood, months: Int)
+  | own_factor(batch: Text, Form, Int)
   | own_drying(batch: Text, months: Int)
   | buy(logs: Text, species: Text, amount: Int)
   | split(logs: Text, batch: Text, length: Int, Change)
   | move(batch: Text, Change)
-  | measure(name: Text, found: Int, Form)
+  | measure(name: Text, found: Int, Form, reason: Text?)
+  | lose(name: Text, Part, Form)
   | order(name: Text, PlainOrder)
-  | deliver(order: Text, batch: Text, Form)
+  | deliver(order: Text, sent: (Int, Form)?, batch: Text, Form)
+  | cancel(order: Text)
 
 pub data Dated { date: Date, step: Step }
 
 pub data PlainBatch { wood: Wood, split_on: Date, factors: Map<Form, Int>, months: Int? }
-pub data PlainLoss { date: Date, name: Text, form: Form, wood: Int }
+pub data PlainLoss { date: Date, name: Text, form: Form, how: Text, wood: Int, reason: Text? }
 
 pub data PlainYard {
   factors: Map<Wood, Map<Form, Int>> = Map(),
+  months: Map<Wood, Int> = Map(),
   logs: Map<Text, Text> = Map(),
   batches: Map<Text, PlainBatch> = Map(),
   piles: Map<(Text, Form), Int> = Map(),
@@ -62,7 +69,7 @@ pub fn replay(entries: [Dated], last: Date) -> PlainYard {
   yard
 }
 
-fn is_standard(step: Step) -> Bool { step is :factor(_, _, _) }
+fn is_standard(step: Step) -> Bool { step is :factor(_, _, _) | :drying(_, _) }
 
 fn PlainYard.apply(edit self, step: Step, date: Date) {
   match step {
@@ -71,6 +78,16 @@ fn PlainYard.apply(edit self, step: Step, date: Date) {
       for _, edit batch in @batches {
         if batch.wood == wood and not batch.factors.has(form) { batch.factors[form] = factor }
       }
+    }
+    :drying(wood, months) => {
+      @months[wood] = months
+      for _, edit batch in @batches {
+        if batch.wood == wood and batch.months is none { batch.months = months }
+      }
+    }
+    :own_factor(name, form, factor) => {
+      need(@batches.has(name) and not (form.is_bag() and @held(name, form) > 0))
+      @batches[name].factors[form] = factor
     }
     :own_drying(name, months) => {
       need(@batches.has(name))
@@ -85,29 +102,39 @@ fn PlainYard.apply(edit self, step: Step, date: Date) {
       need(@logs.has(logs) and not @logs.has(name) and not @batches.has(name))
       wood = Wood { species: @logs[logs], length }
       factors = @factors.get(wood) else Map()
-      @batches[name] = PlainBatch { wood, split_on: date, factors, months: none }
-      @change(logs, name, change, date)
+      @batches[name] = PlainBatch { wood, split_on: date, factors, months: @months.get(wood) }
+      @change(logs, name, change, date, "splitting")
     }
     :move(name, change) => {
       need(@batches.has(name))
-      @change(name, name, change, date)
+      @change(name, name, change, date, "moving")
     }
-    :measure(name, found, form) => {
+    :measure(name, found, form, reason) => {
       missing = @held(name, form) - found * @factor(name, form)
       if missing > 0 {
         @remove(name, form, missing)
-        @losses.push(PlainLoss { date, name, form, wood: missing })
+        @losses.push(PlainLoss { date, name, form, how: "measuring", wood: missing, reason })
       }
+    }
+    :lose(name, part, form) => {
+      wood = @wood_in(name, part, form) else fail Refused {}
+      @remove(name, form, wood)
+      @losses.push(PlainLoss { date, name, form, how: "written off", wood, reason: "rot" })
     }
     :order(name, order) => {
       need(not @orders.has(name))
       @orders[name] = order
     }
-    :deliver(name, from, form) => {
+    :deliver(name, sent, from, form) => {
       order = @orders.get(name) else fail Refused {}
       batch = @batches.get(from) else fail Refused {}
-      need(order.due > 0 and order.accepts(batch, date))
-      @remove(from, form, order.due * (batch.factor(order.form) else fail Refused {}))
+      (amount, sold_as) = sent else (order.due, order.form)
+      need(0 < amount <= order.due and sold_as == order.form and order.accepts(batch, date))
+      @remove(from, form, amount * (batch.factor(order.form) else fail Refused {}))
+      @orders[name].due -= amount
+    }
+    :cancel(name) => {
+      need(@orders.get(name) is some(order) and order.due > 0)
       @orders[name].due = 0
     }
   }
@@ -124,19 +151,39 @@ pub fn PlainYard.factor(self, name: Str, form: Form) -> Int {
 }
 
 fn PlainYard.remove(edit self, name: Str, form: Form, wood: Int) {
-  need(wood <= @held(name, form))
+  need(0 < wood <= @held(name, form))
   if form.is_bag() { need(wood % (1000 * @factor(name, form)) == 0) }
   @piles[(Text(name), form)] -= wood
 }
 
-fn PlainYard.change(edit self, source: Str, target: Str, change: Change, date: Date) {
-  taken = change.taken * @factor(source, change.from)
-  made = change.made * @factor(target, change.onto)
-  need(made <= taken)
+fn PlainYard.wood_in(self, name: Str, part: Part, form: Form) -> Int? {
+  match part {
+    :amount(amount) => amount * @factor(name, form)
+    :all => @held(name, form)
+    :left_out => none
+  }
+}
+
+fn PlainYard.change(edit self, source: Str, target: Str, change: Change, date: Date, how: Str) {
+  (taken, made) = match (@wood_in(source, change.taken, change.from), change.made) {
+    (none, none) => fail Refused {}
+    (stated, some(amount)) => {
+      wood = amount * @factor(target, change.onto)
+      (stated else wood, wood)
+    }
+    (some(stated), none) => {
+      need(stated <= @held(source, change.from))
+      unit = if change.onto.is_bag() { 1000 * @factor(target, change.onto) } else { 1 }
+      (stated - stated % unit, stated - stated % unit)
+    }
+  }
+
+  need(0 < made <= taken)
   @remove(source, change.from, taken)
   @piles.get_or_insert((Text(target), change.onto), 0) += made
   if made < taken {
-    @losses.push(PlainLoss { date, name: source, form: change.from, wood: taken - made })
+    (form, reason) = (change.from, change.reason)
+    @losses.push(PlainLoss { date, name: source, form, how, wood: taken - made, reason })
   }
 }
 
@@ -227,19 +274,38 @@ pub fn Wood.text(self) -> Text { "{@species} {@length}cm" }
 pub fn Dated.line(self) -> Text {
   "{@date} " + match @step {
     :factor(wood, form, factor) => "factor {wood.text()} {form.name} {decimal(factor, 4)}"
+    :drying(wood, months) => "drying {wood.text()} {months} months"
+    :own_factor(batch, form, factor) => "factor {batch} {form.name} {decimal(factor, 4)}"
     :own_drying(batch, months) => "drying {batch} {months} months"
     :buy(logs, species, amount) => "buy {logs} {species} {Form.solid.quantity(amount)}"
     :split(logs, batch, length, change) =>
       "split {logs} {change.source()} into {batch} {length}cm {change.target()}"
     :move(batch, change) => "move {batch} {change.source()} into {change.target()}"
-    :measure(name, found, form) => "measure {name} {form.quantity(found)}"
+    :measure(name, found, form, reason) => "measure {name} {form.quantity(found)}{because(reason)}"
+    :lose(name, part, form) => "lose {name} {part.text(form)} because rot"
     :order(name, order) => "order {name} {order.text()}"
-    :deliver(order, batch, form) => "deliver {order} from {batch} {form.name}"
+    :deliver(order, none, batch, form) => "deliver {order} from {batch} {form.name}"
+    :deliver(order, some((amount, sold_as)), batch, form) =>
+      "deliver {order} {sold_as.quantity(amount)} from {batch} {form.name}"
+    :cancel(order) => "cancel {order}"
   }
 }
 
-fn Change.source(self) -> Text { @from.quantity(@taken) }
-fn Change.target(self) -> Text { @onto.quantity(@made) }
+fn because(reason: Text?) -> Text { reason.map(words => " because {words}") else "" }
+
+fn Part.text(self, form: Form) -> Text {
+  match self {
+    :amount(amount) => form.quantity(amount)
+    :all => "all {form.name}"
+    :left_out => form.name
+  }
+}
+
+fn Change.source(self) -> Text { @taken.text(@from) }
+
+fn Change.target(self) -> Text {
+  (@made.map(amount => @onto.quantity(amount)) else Text(@onto.name)) + because(@reason)
+}
 
 fn PlainOrder.text(self) -> Text {
   wanted = @wanted_on.map(date => " for {date}") else ""
