@@ -1,15 +1,19 @@
 // Makes random entries in a real book and in the plain model, and expects the same refusals, piles,
-// losses and promises.
+// losses, promises and printed reports.
 import time { Date }
 import ./adding
 import ./book { Book }
 import ./dice { Dice }
 import ./forecast
 import ./ledger { Difference, Pile }
+import ./losses
 import ./measures { Measure }
 import ./plain {
   Change, Dated, Form, PlainLoss, PlainYard, Promise, Refused, Step, Wood, end_of_time, replay,
 }
+import ./printout { Printout, rows_of }
+import ./report { Report }
+import ./stock
 
 const first_day = Date { year: 2027, month: 8, day: 1 }  // 29 February is half a year away.
 
@@ -70,7 +74,7 @@ fn plain_loss(loss: Difference) -> PlainLoss {
 fn Books.promises(self, date: Date) -> List<Promise> {
   forecast.forecasts(Book.parse(@text).yard_on(date), date).map(one => {
     draws = one.draws.map(draw => (draw.batch, draw.amount.units))
-    Promise { name: one.name, date: one.date, draws }
+    Promise { name: one.name, date: one.date, draws, uncounted: one.gaps.map(gap => gap.batch) }
   })
 }
 
@@ -86,6 +90,17 @@ fn Books.compare(self, date: Date) {
   expect real.ledger.losses.map(plain_loss) == plain.losses
 
   expect @promises(date) == plain.promises(date)
+
+  expect_report(forecast.report(real, date), printout.orders(plain, date))
+  expect_report(losses.report(real.ledger, date), printout.losses(plain, date))
+  for form in Form.all {
+    expect_report(stock.report(real, date, measure_of(form)), printout.stock(plain, date, form))
+  }
+}
+
+fn expect_report(report: Report, expected: Printout) {
+  expect rows_of(report.text) == expected.rows
+  expect Set.of(report.gaps.map(gap => Text(gap.cut_text(" by this date").0))) == expected.lacking
 }
 
 test "the yard agrees with a plain model" (seed: u32) {
@@ -163,6 +178,7 @@ test "the random books have every sort of entry and forecast" {
       start = max(books.last_day, books.yard.orders[promise.name].wanted_on else books.last_day)
       if promise.date is some(date) and date > start { _ = seen.add("waits") }
       if promise.date is none and promise.draws.size > 0 { _ = seen.add("short") }
+      if promise.uncounted.size > 0 { _ = seen.add("not counted") }
       if promise.draws.size > 1 { _ = seen.add("several batches") }
     }
   }
@@ -172,7 +188,7 @@ test "the random books have every sort of entry and forecast" {
     split 30cm, split 50cm, from stacked, from loose, from bag40, from bag500
     split some into some, split some, split all into some, split all, split into some
     move some into some, move some, move all into some, move all, move into some
-    deliver the rest, deliver some, backdated, waits, short, several batches
+    deliver the rest, deliver some, backdated, waits, short, not counted, several batches
     """
   expect seen.keys().sorted().join(", ")
     == expected.replace("\n", ", ").split_text(", ").list().sorted().join(", ")

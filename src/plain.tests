@@ -47,7 +47,10 @@ pub data PlainYard {
   batches: Map<Text, PlainBatch> = Map(),
   piles: Map<(Text, Form), Int> = Map(),
   orders: Map<Text, PlainOrder> = Map(),
+  bought: Int = 0,
+  delivered: Int = 0,
   losses: List<PlainLoss> = [],
+  surpluses: List<PlainLoss> = [],
 }
 
 pub data Refused {}
@@ -97,6 +100,7 @@ fn PlainYard.apply(edit self, step: Step, date: Date) {
       need(not @logs.has(logs) and not @batches.has(logs))
       @logs[logs] = species
       @piles[(logs, :solid)] = amount * 10_000
+      @bought += amount * 10_000
     }
     :split(logs, name, length, change) => {
       need(@logs.has(logs) and not @logs.has(name) and not @batches.has(name))
@@ -114,6 +118,8 @@ fn PlainYard.apply(edit self, step: Step, date: Date) {
       if missing > 0 {
         @remove(name, form, missing)
         @losses.push(PlainLoss { date, name, form, how: "measuring", wood: missing, reason })
+      } else if missing < 0 {
+        @surpluses.push(PlainLoss { date, name, form, how: "measuring", wood: -missing, reason })
       }
     }
     :lose(name, part, form) => {
@@ -130,7 +136,9 @@ fn PlainYard.apply(edit self, step: Step, date: Date) {
       batch = @batches.get(from) else fail Refused {}
       (amount, sold_as) = sent else (order.due, order.form)
       need(0 < amount <= order.due and sold_as == order.form and order.accepts(batch, date))
-      @remove(from, form, amount * (batch.factor(order.form) else fail Refused {}))
+      wood = amount * (batch.factor(order.form) else fail Refused {})
+      @remove(from, form, wood)
+      @delivered += wood
       @orders[name].due -= amount
     }
     :cancel(name) => {
@@ -207,7 +215,8 @@ fn PlainOrder.accepts(self, batch: PlainBatch, date: Date) -> Bool {
   batch.wood == @wood and (not @is_dry or batch.is_dry(date))
 }
 
-pub data Promise { name: Text, date: Date?, draws: List<(Text, Int)> }
+// `uncounted` has the batches that lack a figure that the order needs.
+pub data Promise { name: Text, date: Date?, draws: List<(Text, Int)>, uncounted: List<Text> }
 
 pub const end_of_time = Date { year: 9999, month: 12, day: 31 }
 
@@ -217,35 +226,44 @@ pub fn PlainYard.promises(self, today: Date) -> List<Promise> {
   for name, order in @orders {
     if order.due == 0 { continue }
 
+    turns = @turns(today).filter(batch => @batches[batch].wood == order.wood and free[batch] > 0)
+    uncounted = turns.filter(batch => {
+      @batches[batch].factor(order.form) is none
+        or (order.is_dry and @batches[batch].months is none)
+    })
+
     // Nothing changes but on a day when a batch becomes dry.
     start = max(today, order.wanted_on else today)
     days = @batches.filter_map((_, batch) => batch.dry_on()).filter(day => day > start) + [start]
-    date = days.filter(day => @draws(order, free, today, day).sum(one => one.1) == order.due).min()
-    draws = @draws(order, free, today, date else end_of_time)
+    date = days.filter(day => @draws(order, free, turns, day).sum(one => one.1) == order.due).min()
+    draws = @draws(order, free, turns, date else end_of_time)
     for (batch, amount) in draws {
       free[batch] -= amount * (@batches[batch].factor(order.form) else panic("it was drawn on"))
     }
 
-    promises.push(Promise { name, date, draws })
+    promises.push(Promise { name, date, draws, uncounted })
   }
 
   promises
 }
 
-// Returns what the order would take on a day: the wettest wood first, and of dry wood the oldest.
+// The wettest wood goes first, and of dry wood the oldest.
+fn PlainYard.turns(self, today: Date) -> List<Text> {
+  @batches.keys().sorted_by(name => {
+    batch = @batches[name]
+    (-max(batch.dry_on() else end_of_time, today).day_number(), batch.split_on)
+  })
+}
+
+// Returns what the order would take on a day.
 fn PlainYard.draws(
   self,
   order: PlainOrder,
   free: Map<Text, Int>,
-  today: Date,
+  turns: [Text],
   day: Date,
 ) -> List<(Text, Int)> {
   var left = order.due, draws = List<(Text, Int)>()
-  turns = @batches.keys().sorted_by(name => {
-    batch = @batches[name]
-    (-max(batch.dry_on() else end_of_time, today).day_number(), batch.split_on)
-  })
-
   for name in turns {
     if not order.accepts(@batches[name], day) { continue }
     factor = @batches[name].factor(order.form) else continue
