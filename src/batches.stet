@@ -26,9 +26,27 @@ fn Figures.set(edit self, figure: Figure) {
 }
 
 fn Figures.lacks(self, figure: Figure) -> Bool {
+  claim if figure is :factor(measure, _) {
+    result == (@factors.get(measure) is none)
+  } else {
+    result == (@drying_months is none)
+  }
+
   match figure {
     :factor(measure, _) => not @factors.has(measure)
     :drying(_) => @drying_months is none
+  }
+}
+
+// Whether `after` is `before` with this one figure set. It doesn't call `set`, which it checks.
+pub spec fn is_set(before: Figures, after: Figures, figure: Figure) -> Bool {
+  match figure {
+    :factor(measure, factor) => after.drying_months == before.drying_months
+      and every other: Measure {
+        after.factors.get(other)
+          == if other == measure { factor } else { before.factors.get(other) }
+      }
+    :drying(months) => after.drying_months == months and identical(after.factors, before.factors)
   }
 }
 
@@ -79,6 +97,7 @@ pub type Batches {
   standards: Map<Kind, Figures> = Map(),
   pub readonly by_name: Map<Text, Batch> = Map(),
 }
+  claim every name, batch in @by_name { batch.name == name }
 
 pub fn Batches.new() -> Batches { Batches {} }
 
@@ -90,11 +109,18 @@ pub fn Batches.start(edit self, name: Str, kind: Kind, split_on: SplitDate) {
     and batch.kind == kind
     and identical(batch.figures, @standards.get(kind) else Figures {})
 
+  claim every other: Text {
+    other == name or identical(@by_name.get(other), (old @by_name).get(other))
+  }
+
   @by_name[name] = Batch { name, kind, split_on, figures: @standards.get(kind) else Figures {} }
 }
 
 // Sets a figure for later batches of this kind, and for earlier ones that were still without it.
 pub fn Batches.set_standard(edit self, kind: Kind, figure: Figure) {
+  claim @standards.get(kind) is some(now)
+    and is_set((old @standards).get(kind) else Figures {}, now, figure)
+
   // No other species or length gets the figure.
   claim every other: Kind {
     other == kind or identical(@standards.get(other), (old @standards).get(other))
@@ -114,6 +140,13 @@ pub fn Batches.set_standard(edit self, kind: Kind, figure: Figure) {
     }
   }
 
+  // The others of this kind get the figure.
+  claim every name, batch in old @by_name {
+    if batch.kind == kind and batch.figures.lacks(figure) {
+      @by_name.get(name) is some(now) and is_set(batch.figures, now.figures, figure)
+    }
+  }
+
   @standards.get_or_insert(kind, Figures {}).set(figure)
   for _, edit batch in @by_name {
     if batch.kind == kind and batch.figures.lacks(figure) { batch.figures.set(figure) }
@@ -123,6 +156,7 @@ pub fn Batches.set_standard(edit self, kind: Kind, figure: Figure) {
 // Sets a figure for one batch.
 pub fn Batches.set_own(edit self, name: Str, figure: Figure) {
   require @by_name.has(name)
+  claim is_set((old @by_name)[name].figures, @by_name[name].figures, figure)
   claim identical(@standards, old @standards)
   claim every other: Text {
     other == name or identical(@by_name.get(other), (old @by_name).get(other))

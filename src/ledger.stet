@@ -45,10 +45,26 @@ pub fn Ledger.held(self, pile: Pile) -> Solid {
 
 pub fn Ledger.in_yard(self) -> Solid { @piles.values().sum() }
 
+// All the wood of one batch, or of one lot of logs, however it's kept.
+pub spec fn Ledger.stock(self, name: Str) -> Solid {
+  claim result >= 0
+
+  @piles.entry_list().sum(pile => if pile.key.name == name { pile.value } else { 0 })
+}
+
 // Lists the piles that have wood in them, by name, in the order in which they were started.
 pub fn Ledger.piles_by_name(self) -> Map<Text, List<(Measure, Solid)>> {
+  claim every name: Text { result.has(name) == (@stock(name) > 0) }
+  claim every name, kept in result { kept.sum(((_, wood)) => wood) == @stock(name) }
+
   var by_name = Map<Text, List<(Measure, Solid)>>()
   for pile, wood in @piles {
+    invariant every name: Text {
+      (by_name.get(name) else []).sum(((_, kept)) => kept)
+          + _rest.entry_list().sum(left => if left.key.name == name { left.value } else { 0 })
+        == @stock(name)
+    }
+
     if wood > 0 {
       by_name.get_or_insert(pile.name, []).push((pile.measure, wood))
     }

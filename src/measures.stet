@@ -54,6 +54,8 @@ pub fn Measure.capacity(self) -> Ratio {
 
 // The smallest amount that can be handled: a litre, or a whole bag.
 pub fn Measure.step(self) -> Amount {
+  claim result.units == if self is :bags(_) { 1000 } else { 1 }
+
   if self is :bags(_) { 1 } else { 0.001 }
 }
 
