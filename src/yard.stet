@@ -1,6 +1,7 @@
 // The state of the yard, and what each entry of the book does to it.
 import time { Date }
 import ./batches { Batch, Batches, Figure, Kind, SplitDate }
+import ./effects
 import ./entries { Delivery, Entry, Move, Source, Split, Subject, Target }
 import ./ledger { Ledger, Occasion, Pile }
 import ./measures { Amount, Factor, Measure, Solid, from_solid, solid_text, to_solid }
@@ -22,6 +23,14 @@ pub fn Yard.new() -> Yard { Yard {} }
 pub fn Yard.apply(edit self, entry: Entry) {
   // Only a purchase adds wood to the yard.
   claim entry.action is :buy(_, _, _) or @ledger.in_yard() <= (old @ledger).in_yard()
+
+  // Each entry changes the piles by just what it says, converted by their own batch's factors.
+  claim if succeeds { effects.is_applied(old self, self, entry) }
+
+  // An entry that's in order isn't refused.
+  claim if entry.action is :deliver(delivery) {
+    succeeds == effects.is_deliverable(old self, delivery, entry.date)
+  }
 
   match entry.action {
     :figure(subject, figure) => @set_figure(subject, figure)
@@ -53,6 +62,8 @@ fn Yard.batch(self, name: Str) -> read Batch {
 }
 
 fn Yard.factor(self, pile: Pile) -> Factor {
+  claim if effects.own_factor(self, pile) is some(own) { succeeds and result == own } else { fails }
+
   if @logs.has(pile.name) {
     if pile.measure is not :solid { fail mistake("{pile.name} is logs, which are only solid") }
     return 1

@@ -1,0 +1,186 @@
+// What each entry has to do to the yard. `Yard.apply` is proved against these rules, and none of
+// them is ever run. They read the factors from the batch itself, and share no code with `apply`.
+import time { Date }
+import ./entries { Delivery, Entry, Portion, Source, Split, Target }
+import ./ledger { Difference, Occasion, Pile }
+import ./measures { Amount, Factor, Measure, Solid }
+import ./words { Quantity }
+import ./yard { Yard }
+
+pub spec fn is_applied(before: Yard, after: Yard, entry: Entry) -> Bool {
+  date = entry.date
+  match entry.action {
+    :buy(logs, species, amount) =>
+      after.logs.get(logs) == species and is_bought(before, after, logs, amount)
+    :split(split) => {
+      occasion = Occasion { date, activity: :splitting, reason: split.reason }
+      is_started(before, after, split, date)
+        and is_transferred(
+          before, after, split.logs, split.source, split.batch, split.target, occasion,
+        )
+    }
+    :move(move) => {
+      occasion = Occasion { date, activity: :moving, reason: move.reason }
+      is_transferred(before, after, move.batch, move.source, move.batch, move.target, occasion)
+    }
+    :measure(name, found, reason) =>
+      is_measured(before, after, name, found, Occasion { date, activity: :measuring, reason })
+    :lose(name, source, reason) =>
+      is_written_off(before, after, name, source, Occasion { date, activity: :writing_off, reason })
+    :deliver(delivery) => is_delivered(before, after, delivery, date)
+    :figure(_, _) | :order(_, _) | :cancel(_) => identical(after.ledger, before.ledger)
+  }
+}
+
+// Logs are only solid, and a batch has only the factors that are its own.
+pub spec fn own_factor(yard: Yard, pile: Pile) -> Factor? {
+  if yard.logs.has(pile.name) {
+    return if pile.measure is :solid { 1 } else { none }
+  }
+
+  if pile.measure is :solid { return none }
+  (try yard.batches.by_name.get(pile.name)).figures.factors.get(pile.measure)
+}
+
+spec fn times(amount: Amount, factor: Factor) -> Solid { Solid.units(amount.units * factor.units) }
+
+spec fn wood_in(yard: Yard, pile: Pile, amount: Amount) -> Solid? {
+  times(amount, try own_factor(yard, pile))
+}
+
+// The factors are those of `after`, since a splitting starts a batch.
+spec fn stated(before: Yard, after: Yard, pile: Pile, portion: Portion) -> Solid? {
+  match portion {
+    :amount(amount) => wood_in(after, pile, amount)
+    :all => before.ledger.held(pile)
+    :as_needed => none
+  }
+}
+
+// One pile has that much less, and no other has changed.
+spec fn is_taken(before: Yard, after: Yard, from: Pile, wood: Solid) -> Bool {
+  every pile: Pile {
+    after.ledger.held(pile) == before.ledger.held(pile) - (if pile == from { wood } else { 0 })
+  }
+}
+
+// There's one new line for this loss, or none if nothing was lost.
+spec fn is_lost(before: Yard, after: Yard, pile: Pile, wood: Solid, occasion: Occasion) -> Bool {
+  (earlier, losses) = (before.ledger.losses, after.ledger.losses)
+  if wood == 0 { return losses == earlier }
+  losses.size == earlier.size + 1
+    and earlier.is_prefix_of(losses)
+    and losses[earlier.size].pile == pile
+    and losses[earlier.size].wood == wood
+    and losses[earlier.size].occasion == occasion
+}
+
+spec fn is_bought(before: Yard, after: Yard, logs: Text, amount: Amount) -> Bool {
+  wood = times(amount, 1)
+  after.ledger.bought == before.ledger.bought + wood
+    and is_taken(before, after, Pile { name: logs, measure: :solid }, -wood)
+}
+
+// The batch is new, is of the species of its logs, and starts drying that day.
+spec fn is_started(before: Yard, after: Yard, split: Split, date: Date) -> Bool {
+  batch = after.batches.by_name.get(split.batch) else return false
+  not before.batches.by_name.has(split.batch)
+    and batch.kind.species == before.logs.get(split.logs)
+    and batch.kind.length == split.length
+    and batch.split_on == date
+}
+
+spec fn is_measured(
+  before: Yard,
+  after: Yard,
+  name: Text,
+  found: Quantity,
+  occasion: Occasion,
+) -> Bool {
+  pile = Pile { name, measure: found.measure }
+  wood = wood_in(before, pile, found.amount) else return false
+  missing = max(before.ledger.held(pile) - wood, 0)
+  is_taken(before, after, pile, missing) and is_lost(before, after, pile, missing, occasion)
+}
+
+spec fn is_written_off(
+  before: Yard,
+  after: Yard,
+  name: Text,
+  source: Source,
+  occasion: Occasion,
+) -> Bool {
+  pile = Pile { name, measure: source.measure }
+  wood = stated(before, after, pile, source.portion) else return false
+  is_taken(before, after, pile, wood) and is_lost(before, after, pile, wood, occasion)
+}
+
+spec fn is_transferred(
+  before: Yard,
+  after: Yard,
+  source_name: Text,
+  source: Source,
+  target_name: Text,
+  target: Target,
+  occasion: Occasion,
+) -> Bool {
+  from = Pile { name: source_name, measure: source.measure }
+  onto = Pile { name: target_name, measure: target.measure }
+  given = stated(before, after, from, source.portion)
+  arrived = made(after, onto, target.amount, given) else return false
+  is_one_amount = target.amount is none or source.portion is :as_needed
+  taken = (if is_one_amount { arrived } else { given }) else return false
+  arrived <= taken <= before.ledger.held(from)
+    and is_lost(before, after, from, taken - arrived, occasion)
+    and every pile: Pile {
+      after.ledger.held(pile)
+        == before.ledger.held(pile)
+          - (if pile == from { taken } else { 0 })
+          + (if pile == onto { arrived } else { 0 })
+    }
+}
+
+spec fn made(yard: Yard, onto: Pile, amount: Amount?, given: Solid?) -> Solid? {
+  if amount is some(measured) { return wood_in(yard, onto, measured) }
+  fitting(yard, onto, try given)
+}
+
+// What fills no whole bag stays where it was.
+spec fn fitting(yard: Yard, onto: Pile, wood: Solid) -> Solid? {
+  if onto.measure is not :bags(_) { return wood }
+  bag = 1000 * (try own_factor(yard, onto)).units
+  Solid.units(wood.units / bag * bag)
+}
+
+// Returns the amount that a delivery takes off its order, and the wood that this is by the batch's
+// own factor, or none if that order can't have it.
+spec fn sent(yard: Yard, delivery: Delivery, date: Date) -> (Amount, Solid)? {
+  order = try yard.orders.get(delivery.order)
+  batch = try yard.batches.by_name.get(delivery.batch)
+  if batch.kind != order.kind or (order.needs_dry and not batch.is_dry(date)) { return none }
+  if delivery.quantity is some(part) and part.measure != order.measure { return none }
+  amount: Amount = delivery.quantity?.amount else order.due
+  if order.due == 0 or amount > order.due { return none }
+  (amount, times(amount, try batch.factor(order.measure)))
+}
+
+// The pile gives just the wood that comes off the order, and nothing is lost.
+spec fn is_delivered(before: Yard, after: Yard, delivery: Delivery, date: Date) -> Bool {
+  (amount, wood) = sent(before, delivery, date) else return false
+  is_taken(before, after, Pile { name: delivery.batch, measure: delivery.packing }, wood)
+    and after.ledger.delivered == before.ledger.delivered + wood
+    and after.ledger.losses == before.ledger.losses
+    and every name, order in before.orders {
+      after.orders.get(name) is some(now)
+        and now.due == order.due - (if name == delivery.order { amount } else { 0 })
+    }
+}
+
+// A delivery that suits its order is accepted if the pile has the wood, in whole bags.
+pub spec fn is_deliverable(yard: Yard, delivery: Delivery, date: Date) -> Bool {
+  (_, wood) = sent(yard, delivery, date) else return false
+  pile = Pile { name: delivery.batch, measure: delivery.packing }
+  not yard.logs.has(pile.name)
+    and wood <= yard.ledger.held(pile)
+    and fitting(yard, pile, wood) == wood
+}
