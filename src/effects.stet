@@ -1,9 +1,11 @@
 // What each entry has to do to the yard. `Yard.apply` is proved against these rules, and none of
 // them is ever run. They read the factors from the batch itself, and share no code with `apply`.
 import time { Date }
-import ./entries { Delivery, Entry, Portion, Source, Split, Target }
+import ./batches { is_set }
+import ./entries { Action, Delivery, Entry, Portion, Source, Split, Target }
 import ./ledger { Difference, Occasion, Pile }
 import ./measures { Amount, Factor, Measure, Solid }
+import ./orders { Order }
 import ./words { Quantity }
 import ./yard { Yard }
 
@@ -29,6 +31,40 @@ pub spec fn is_applied(before: Yard, after: Yard, entry: Entry) -> Bool {
       is_written_off(before, after, name, source, Occasion { date, activity: :writing_off, reason })
     :deliver(delivery) => is_delivered(before, after, delivery, date)
     :figure(_, _) | :order(_, _) | :cancel(_) => identical(after.ledger, before.ledger)
+  }
+}
+
+pub spec fn are_batches_kept(before: Yard, after: Yard, action: Action) -> Bool {
+  every name, batch in before.batches.by_name {
+    after.batches.by_name.get(name) is some(now)
+      and now.kind == batch.kind
+      and now.split_on == batch.split_on
+      and match action {
+        :figure(:batch(own), figure) if own == name => is_set(batch.figures, now.figures, figure)
+        // `Batches.set_standard` says which of these get it.
+        :figure(:kind(kind), figure) if kind == batch.kind =>
+          is_set(batch.figures, now.figures, figure) or identical(now, batch)
+        else => identical(now, batch)
+      }
+  }
+}
+
+pub spec fn are_orders_kept(before: Yard, after: Yard, action: Action) -> Bool {
+  match action {
+    // A new order goes to the back of the queue.
+    :order(name, order) => after.orders.keys() == before.orders.keys() + [name]
+      and after.orders.get(name) == order
+      and every other, earlier in before.orders { after.orders.get(other) == earlier }
+    :cancel(name) => is_only_due_changed(before, after, name) and after.orders.get(name)?.due == 0
+    :deliver(delivery) => is_only_due_changed(before, after, delivery.order)
+    else => identical(after.orders, before.orders)
+  }
+}
+
+spec fn is_only_due_changed(before: Yard, after: Yard, changed: Text) -> Bool {
+  after.orders.keys() == before.orders.keys() and every name, order in before.orders {
+    after.orders.get(name) is some(now)
+      and now == if name == changed { Order { ..order, due: now.due } } else { order }
   }
 }
 

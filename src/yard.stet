@@ -24,10 +24,22 @@ pub fn Yard.apply(edit self, entry: Entry) {
   // Only a purchase adds wood to the yard.
   claim entry.action is :buy(_, _, _) or @ledger.in_yard() <= (old @ledger).in_yard()
 
+  // Restacking, bagging or measuring one batch can't enlarge it, even at the cost of another.
+  claim entry.action is :buy(_, _, _) | :split(_)
+    or every name: Text { @ledger.stock(name) <= (old @ledger).stock(name) }
+
   // Each entry changes the piles by just what it says, converted by their own batch's factors.
   claim if succeeds { effects.is_applied(old self, self, entry) }
 
-  // An entry that's in order isn't refused.
+  // It changes no batch's figures, and no order, but those that it's about.
+  claim if succeeds { effects.are_batches_kept(old self, self, entry.action) }
+  claim if succeeds { effects.are_orders_kept(old self, self, entry.action) }
+
+  // A delivery or a measurement that's in order isn't refused.
+  claim if entry.action is :measure(name, found, _) {
+    succeeds == (effects.own_factor(old self, Pile { name, measure: found.measure }) is not none)
+  }
+
   claim if entry.action is :deliver(delivery) {
     succeeds == effects.is_deliverable(old self, delivery, entry.date)
   }
