@@ -1,8 +1,11 @@
 // The report of when each open order can be delivered.
+part proofs/forecast
+
 import time { Date }
 import ./batches { Batch, Kind }
 import ./measures { Amount }
 import ./orders { Order }
+import ./promises { drawn, has_right_wood, is_dry_in_time, left, share }
 import ./report { Report }
 import ./schedule { Lot, reserve }
 import ./yard { Yard, missing_drying, missing_factor }
@@ -17,37 +20,122 @@ pub data Forecast { name: Text, order: Order, date: Date?, draws: List<Draw>, ga
 
 // Orders are served in the order in which they were placed.
 pub fn forecasts(yard: Yard, today: Date) -> List<Forecast> {
+  // Every open order gets one, in its turn.
+  claim result.map(forecast => forecast.name)
+    == yard.orders.entry_list().filter(order => order.value.due > 0).map(order => order.key)
+  claim every forecast in result { yard.orders.get(forecast.name) == forecast.order }
+
+  claim every forecast in result { has_right_wood(yard, forecast) }
+
+  // All the orders together get no more than a batch holds.
+  claim every _, batch in yard.batches.by_name { left(yard, result, batch) >= 0 }
+
   var lots_by_kind = lots_to_draw_on(yard, today), all = List<Forecast>()
   for name, order in yard.orders {
+    invariant every kind: Kind { are_lots(lots_by_kind.get(kind) else [], kind, yard, all) }
+    invariant every forecast in all { has_right_wood(yard, forecast) }
+    invariant every forecast in all { yard.orders.get(forecast.name) == forecast.order }
+    invariant all.map(forecast => forecast.name)
+        + _rest.entry_list().filter(one => one.value.due > 0).map(one => one.key)
+      == yard.orders.entry_list().filter(one => one.value.due > 0).map(one => one.key)
+
     if order.due == 0 { continue }
-    edit lots = lots_by_kind.get_or_insert(order.kind, [])
-    gaps = lots.filter_map(lot => gap(lot, order))
-    start = max(today.day_number(), (order.wanted_on else today).day_number())
-    reservation = reserve(edit lots, order, start)
-    var draws = List<Draw>()
-    for at, amount in reservation.amounts {
-      if amount > 0 { draws.push(Draw { batch: lots[at].batch.name, amount }) }
+    spec before = lots_by_kind
+    forecast = serve(edit lots_by_kind.get_or_insert(order.kind, []), name, order, today)
+    proof wood_is_right(before.get(order.kind) else [], yard, all, forecast)
+    proof lots_follow(before.get(order.kind) else [], lots_by_kind[order.kind], yard, all, forecast)
+    prove every kind: Kind {
+      if kind != order.kind {
+        are_lots(before.get(kind) else [], kind, yard, all + [forecast])
+      }
+    } by {
+      other_lots_stay(before.get(kind) else [], kind, yard, all, forecast)
     }
 
-    date = reservation.day.map(day => Date.from_day_number(day))
-    all.push(Forecast { name, order, date, draws, gaps })
+    all.push(forecast)
+  }
+
+  prove every _, batch in yard.batches.by_name { left(yard, all, batch) >= 0 } by {
+    none_is_overdrawn(lots_by_kind.get(batch.kind) else [], yard, all, batch)
   }
 
   all
 }
 
-fn lots_to_draw_on(yard: Yard, today: Date) -> Map<Kind, List<Lot>> {
-  piles = yard.ledger.piles_by_name()
-  var lots = List<Lot>()
-  for name, batch in yard.batches.by_name {
-    kept = piles.get(name) else continue
-    lots.push(Lot { batch, free: kept.sum(((_, wood)) => wood) })
+// Dates one order from the lots of its kind, and takes its wood out of them.
+fn serve(edit lots: List<Lot>, name: Str, order: Order, today: Date) -> Forecast {
+  proved require lots.all_distinct(lot => lot.batch.name)
+  claim result.name == name and result.order == order
+  claim is_drawn_from(old lots, result)
+  claim is_taken_out(old lots, lots, result)
+
+  gaps = lots.filter_map(lot => gap(lot, order))
+  start = max(today.day_number(), (order.wanted_on else today).day_number())
+  reservation = reserve(edit lots, order, start)
+  date = reservation.day.map(day => Date.from_day_number(day))
+  Forecast { name, order, date, draws: draws_of(lots, reservation.amounts), gaps }
+}
+
+fn draws_of(lots: [Lot], amounts: [Amount]) -> List<Draw> {
+  proved require amounts.size == lots.size, every amount in amounts { amount >= 0 }
+  proved require lots.all_distinct(lot => lot.batch.name)
+  claim every at, lot in lots { drawn(result, lot.batch.name) == amounts[at] }
+  claim every draw in result {
+    any at, lot in lots {
+      draw.batch == lot.batch.name and draw.amount == amounts[at] > 0
+    }
   }
+
+  var draws = List<Draw>()
+  for at, amount in amounts {
+    invariant every other, lot in lots {
+      drawn(draws, lot.batch.name) == if other < at { amounts[other] } else { 0 }
+    }
+
+    if amount > 0 { draws.push(Draw { batch: lots[at].batch.name, amount }) }
+  }
+
+  draws
+}
+
+fn lots_to_draw_on(yard: Yard, today: Date) -> Map<Kind, List<Lot>> {
+  claim every kind: Kind { are_lots(result.get(kind) else [], kind, yard, []) }
+
+  var lots = lots_in_stock(yard)
+  spec unsorted = lots
 
   // An order takes the wettest wood that will do, which leaves later orders their earliest dates.
   // Batches that are already dry tie, so the oldest of those goes first.
   lots.sort_by(lot => -days_to_dry(lot.batch, today))
-  lots.group_by(lot => lot.batch.kind)
+  by_kind = lots.group_by(lot => lot.batch.kind)
+  prove every kind: Kind { are_lots(by_kind.get(kind) else [], kind, yard, []) } by {
+    prove identical(by_kind.get(kind) else [], lots.filter(lot => lot.batch.kind == kind))
+    lots_start(unsorted, lots, kind, yard)
+  }
+
+  by_kind
+}
+
+fn lots_in_stock(yard: Yard) -> List<Lot> {
+  claim are_all_lots(result, yard)
+
+  piles = yard.ledger.piles_by_name()
+  var lots = List<Lot>()
+  for name, batch in yard.batches.by_name {
+    invariant identical(
+      lots.map(lot => lot.batch)
+        + _rest.entry_list().map(one => one.value).filter(one => yard.ledger.stock(one.name) > 0),
+      yard.batches.by_name.values().filter(one => yard.ledger.stock(one.name) > 0),
+    )
+    invariant every lot in lots { is_lot(lot, lot.batch.kind, yard, []) }
+    invariant every lot in lots { not _rest.has(lot.batch.name) }
+    invariant lots.all_distinct(lot => lot.batch.name)
+
+    kept = piles.get(name) else continue
+    lots.push(Lot { batch, free: kept.sum(((_, wood)) => wood) })
+  }
+
+  lots
 }
 
 // A batch with no drying months counts as the wettest.

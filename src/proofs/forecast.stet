@@ -1,0 +1,100 @@
+// Why `forecasts` keeps the rules in promises.stet: from one order to the next, the lots of each
+// kind are just the batches of that kind, with the wood that the earlier orders left.
+part of forecast
+
+spec fn in_stock(yard: Yard) -> [Batch] {
+  yard.batches.by_name.values().filter(batch => yard.ledger.stock(batch.name) > 0)
+}
+
+spec fn is_lot(lot: Lot, kind: Kind, yard: Yard, earlier: [Forecast]) -> Bool {
+  yard.batches.by_name.get(lot.batch.name) is some(batch)
+    and identical(batch, lot.batch)
+    and batch.kind == kind
+    and lot.free == left(yard, earlier, lot.batch)
+}
+
+spec fn are_all_lots(lots: [Lot], yard: Yard) -> Bool {
+  lots.all_distinct(lot => lot.batch.name)
+    and identical(lots.map(lot => lot.batch), in_stock(yard))
+    and every lot in lots { is_lot(lot, lot.batch.kind, yard, []) }
+}
+
+spec fn are_lots(lots: [Lot], kind: Kind, yard: Yard, earlier: [Forecast]) -> Bool {
+  lots.all_distinct(lot => lot.batch.name)
+    and is_permutation(
+      lots.map(lot => lot.batch),
+      in_stock(yard).filter(batch => batch.kind == kind),
+    )
+    and (every lot in lots { is_lot(lot, kind, yard, earlier) })
+    and every _, batch in yard.batches.by_name {
+      if batch.kind == kind and yard.ledger.stock(batch.name) == 0 {
+        left(yard, earlier, batch) == 0
+      }
+    }
+}
+
+spec fn is_drawn_from(lots: [Lot], forecast: Forecast) -> Bool {
+  every draw in forecast.draws {
+    draw.amount > 0 and any lot in lots {
+      lot.batch.name == draw.batch
+        and lot.batch.factor(forecast.order.measure) is not none
+        and (not forecast.order.needs_dry or is_dry_in_time(lot.batch, forecast))
+    }
+  }
+}
+
+spec fn is_taken_out(before: [Lot], after: [Lot], forecast: Forecast) -> Bool {
+  after.size == before.size and every at, lot in before {
+    identical(after[at].batch, lot.batch)
+      and after[at].free == lot.free - share(forecast, lot.batch)
+  }
+}
+
+proof fn lots_start(unsorted: [Lot], sorted: [Lot], kind: Kind, yard: Yard) {
+  require are_all_lots(unsorted, yard), is_permutation(sorted, unsorted)
+  claim are_lots(sorted.filter(lot => lot.batch.kind == kind), kind, yard, [])
+
+  lots = sorted.filter(lot => lot.batch.kind == kind)
+  permutation_distinct(sorted, unsorted, lot => lot.batch.name)
+  prove lots.all_distinct(lot => lot.batch.name)
+  permutation_map(sorted, unsorted, lot => lot.batch)
+  permutation_filter(sorted.map(lot => lot.batch), in_stock(yard), batch => batch.kind == kind)
+  prove identical(
+    lots.map(lot => lot.batch),
+    sorted.map(lot => lot.batch).filter(batch => batch.kind == kind),
+  )
+  permutation_all(sorted, unsorted, lot => is_lot(lot, lot.batch.kind, yard, []))
+  prove every lot in lots { is_lot(lot, kind, yard, []) }
+}
+
+proof fn wood_is_right(lots: [Lot], yard: Yard, earlier: [Forecast], forecast: Forecast) {
+  require are_lots(lots, forecast.order.kind, yard, earlier), is_drawn_from(lots, forecast)
+  claim has_right_wood(yard, forecast)
+}
+
+proof fn lots_follow(before: [Lot], after: [Lot], yard: Yard, earlier: [Forecast], next: Forecast) {
+  require are_lots(before, next.order.kind, yard, earlier)
+  require is_drawn_from(before, next), is_taken_out(before, after, next)
+  claim are_lots(after, next.order.kind, yard, earlier + [next])
+
+  prove identical(after.map(lot => lot.batch), before.map(lot => lot.batch))
+}
+
+proof fn other_lots_stay(lots: [Lot], kind: Kind, yard: Yard, earlier: [Forecast], next: Forecast) {
+  require are_lots(lots, kind, yard, earlier), has_right_wood(yard, next), kind != next.order.kind
+  claim are_lots(lots, kind, yard, earlier + [next])
+}
+
+proof fn none_is_overdrawn(lots: [Lot], yard: Yard, all: [Forecast], batch: Batch) {
+  require are_lots(lots, batch.kind, yard, all)
+  require yard.batches.by_name.get(batch.name) is some(own) and identical(own, batch)
+  claim left(yard, all, batch) >= 0
+
+  if yard.ledger.stock(batch.name) > 0 {
+    prove in_stock(yard).count_of(batch) > 0
+    stocked = in_stock(yard).filter(one => one.kind == batch.kind)
+    prove stocked.count_of(batch) > 0
+    permutation_count_of(lots.map(lot => lot.batch), stocked, batch)
+    prove any lot in lots { identical(lot.batch, batch) }
+  }
+}
