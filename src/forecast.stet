@@ -5,9 +5,11 @@ import time { Date }
 import ./batches { Batch, Kind }
 import ./measures { Amount }
 import ./orders { Order }
-import ./promises { drawn, has_right_wood, is_dry_in_time, left, share }
+import ./promises {
+  drawn, first_day, has_right_wood, is_dry_in_time, is_earliest, left, share, supply,
+}
 import ./report { Report }
-import ./schedule { Lot, reserve }
+import ./schedule { Lot, last_day, reserve, usable }
 import ./yard { Yard, missing_drying, missing_factor }
 
 // Some of an order, in the order's measure.
@@ -30,9 +32,13 @@ pub fn forecasts(yard: Yard, today: Date) -> List<Forecast> {
   // All the orders together get no more than a batch holds.
   claim every _, batch in yard.batches.by_name { left(yard, result, batch) >= 0 }
 
+  // Each gets the first day on which the wood that the earlier ones left can fill it.
+  claim every at, forecast in result { is_earliest(yard, result[..at], forecast, today) }
+
   var lots_by_kind = lots_to_draw_on(yard, today), all = List<Forecast>()
   for name, order in yard.orders {
     invariant every kind: Kind { are_lots(lots_by_kind.get(kind) else [], kind, yard, all) }
+    invariant every at, forecast in all { is_earliest(yard, all[..at], forecast, today) }
     invariant every forecast in all { has_right_wood(yard, forecast) }
     invariant every forecast in all { yard.orders.get(forecast.name) == forecast.order }
     invariant all.map(forecast => forecast.name)
@@ -43,6 +49,8 @@ pub fn forecasts(yard: Yard, today: Date) -> List<Forecast> {
     spec before = lots_by_kind
     forecast = serve(edit lots_by_kind.get_or_insert(order.kind, []), name, order, today)
     proof wood_is_right(before.get(order.kind) else [], yard, all, forecast)
+    proof date_is_right(before.get(order.kind) else [], yard, all, forecast, today)
+    proof dates_stay(yard, all, forecast, today)
     proof lots_follow(before.get(order.kind) else [], lots_by_kind[order.kind], yard, all, forecast)
     prove every kind: Kind {
       if kind != order.kind {
@@ -68,6 +76,7 @@ fn serve(edit lots: List<Lot>, name: Str, order: Order, today: Date) -> Forecast
   claim result.name == name and result.order == order
   claim is_drawn_from(old lots, result)
   claim is_taken_out(old lots, lots, result)
+  claim is_earliest_for(old lots, result, today)
 
   gaps = lots.filter_map(lot => gap(lot, order))
   start = max(today.day_number(), (order.wanted_on else today).day_number())
@@ -80,6 +89,7 @@ fn draws_of(lots: [Lot], amounts: [Amount]) -> List<Draw> {
   proved require amounts.size == lots.size, every amount in amounts { amount >= 0 }
   proved require lots.all_distinct(lot => lot.batch.name)
   claim every at, lot in lots { drawn(result, lot.batch.name) == amounts[at] }
+  claim result.sum(draw => draw.amount) == amounts.sum()
   claim every draw in result {
     any at, lot in lots {
       draw.batch == lot.batch.name and draw.amount == amounts[at] > 0
@@ -88,6 +98,7 @@ fn draws_of(lots: [Lot], amounts: [Amount]) -> List<Draw> {
 
   var draws = List<Draw>()
   for at, amount in amounts {
+    invariant draws.sum(draw => draw.amount) == amounts[..at].sum()
     invariant every other, lot in lots {
       drawn(draws, lot.batch.name) == if other < at { amounts[other] } else { 0 }
     }

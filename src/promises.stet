@@ -1,8 +1,11 @@
 // What the forecasts have to keep to, in terms of the yard itself. `forecasts` is proved against
 // these rules, and none of them is ever run.
+import time { Date }
 import ./batches { Batch }
 import ./forecast { Draw, Forecast }
 import ./measures { Amount, Solid }
+import ./orders { Order }
+import ./schedule { last_day, usable }
 import ./yard { Yard }
 
 // An order draws only on batches of its own kind that have a factor for it. For dry wood they're
@@ -35,4 +38,31 @@ pub spec fn share(forecast: Forecast, batch: Batch) -> Solid {
 // The wood of a batch that these orders leave.
 pub spec fn left(yard: Yard, forecasts: [Forecast], batch: Batch) -> Solid {
   yard.ledger.stock(batch.name) - forecasts.sum(forecast => share(forecast, batch))
+}
+
+// How much of an order all the batches of its kind could fill on a day, after the earlier orders.
+pub spec fn supply(yard: Yard, earlier: [Forecast], order: Order, day: Int) -> Amount {
+  yard.batches.by_name.values().sum(batch => {
+    if batch.kind == order.kind { usable(batch, left(yard, earlier, batch), order, day) } else { 0 }
+  })
+}
+
+// An order isn't dated before today, or before it's wanted.
+pub spec fn first_day(order: Order, today: Date) -> Int {
+  max(today.day_number(), (order.wanted_on else today).day_number())
+}
+
+// An order is filled in full on its date, and there's too little on every day before that. With no
+// date there's never enough, and it holds all that there is, so the rest is what it's short by.
+pub spec fn is_earliest(yard: Yard, earlier: [Forecast], forecast: Forecast, today: Date) -> Bool {
+  (order, total) = (forecast.order, forecast.draws.sum(draw => draw.amount))
+  start = first_day(order, today)
+  if forecast.date is some(date) {
+    date.day_number() >= start
+      and total == order.due
+      and every day in start..date.day_number() { supply(yard, earlier, order, day) < order.due }
+  } else {
+    total == supply(yard, earlier, order, last_day)
+      and every day in start..=last_day { supply(yard, earlier, order, day) < order.due }
+  }
 }

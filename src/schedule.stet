@@ -1,7 +1,7 @@
 // Dates an order, and sets wood aside for it.
 import time { Date, DayNumber }
 import ./batches { Batch }
-import ./measures { Amount, Solid, from_solid, to_solid }
+import ./measures { Amount, Solid, to_solid }
 import ./orders { Order }
 
 // `free` is the wood of the batch that no order has been promised yet.
@@ -10,20 +10,25 @@ pub data Lot { batch: Batch, free: Solid } where free >= 0
 // What one lot can give to one order, in the order's measure, from a certain day.
 data Offer { from: DayNumber, amount: Amount } where amount >= 0
 
-const last_day: DayNumber = Date { year: 9999, month: 12, day: 31 }.day_number()
+pub const last_day: DayNumber = Date { year: 9999, month: 12, day: 31 }.day_number()
 
-// How much of an order a lot could fill on this day.
-spec fn usable(lot: Lot, order: Order, day: Int) -> Amount {
-  is_ready = not order.needs_dry or (lot.batch.dry_on() is some(date) and date.day_number() <= day)
-  if is_ready and lot.batch.factor(order.measure) is some(factor) {
-    from_solid(lot.free, order.measure, factor)
+// How much of an order this wood of a batch could fill on this day, in whole litres or bags.
+pub spec fn usable(batch: Batch, free: Solid, order: Order, day: Int) -> Amount {
+  claim if free >= 0 {
+    0 <= result.units * (batch.factor(order.measure) else 0).units <= free.units
+  }
+
+  is_ready = not order.needs_dry or (batch.dry_on() is some(date) and date.day_number() <= day)
+  step = order.measure.step().units
+  if is_ready and batch.factor(order.measure) is some(factor) {
+    Amount.units(free.units / (factor.units * step) * step)
   } else {
     0
   }
 }
 
 fn offer(lot: Lot, order: Order, start: DayNumber) -> Offer {
-  claim every day in start..=last_day { result.by(day) == usable(lot, order, day) }
+  claim every day in start..=last_day { result.by(day) == usable(lot.batch, lot.free, order, day) }
 
   nothing = Offer { from: start, amount: 0 }
   amount = lot.batch.convert(lot.free, order.measure) else return nothing
@@ -93,12 +98,17 @@ pub fn plan(lots: [Lot], order: Order, start: DayNumber) -> Reservation {
   // be.
   claim if result.day is some(day) { day >= start and result.amounts.sum() == order.due }
   claim every at, amount in result.amounts {
-    0 <= amount <= usable(lots[at], order, result.day else last_day)
+    0 <= amount <= usable(lots[at].batch, lots[at].free, order, result.day else last_day)
+  }
+
+  // With no day, it holds all that it could use.
+  claim if result.day is none {
+    result.amounts.sum() == lots.sum(lot => usable(lot.batch, lot.free, order, last_day))
   }
 
   // There's too little on every earlier day, or on every day if it has none.
   claim every day in start..(result.day.map(found => Int(found)) else last_day + 1) {
-    lots.sum(lot => usable(lot, order, day)) < order.due
+    lots.sum(lot => usable(lot.batch, lot.free, order, day)) < order.due
   }
 
   offers = lots.map(lot => offer(lot, order, start))

@@ -50,6 +50,24 @@ spec fn is_taken_out(before: [Lot], after: [Lot], forecast: Forecast) -> Bool {
   }
 }
 
+spec fn supply_of(lots: [Lot], order: Order, day: Int) -> Amount {
+  lots.sum(lot => usable(lot.batch, lot.free, order, day))
+}
+
+// This is `is_earliest`, as far as `serve` can know it.
+spec fn is_earliest_for(lots: [Lot], forecast: Forecast, today: Date) -> Bool {
+  (order, total) = (forecast.order, forecast.draws.sum(draw => draw.amount))
+  start = first_day(order, today)
+  if forecast.date is some(date) {
+    date.day_number() >= start
+      and total == order.due
+      and every day in start..date.day_number() { supply_of(lots, order, day) < order.due }
+  } else {
+    total == supply_of(lots, order, last_day)
+      and every day in start..=last_day { supply_of(lots, order, day) < order.due }
+  }
+}
+
 proof fn lots_start(unsorted: [Lot], sorted: [Lot], kind: Kind, yard: Yard) {
   require are_all_lots(unsorted, yard), is_permutation(sorted, unsorted)
   claim are_lots(sorted.filter(lot => lot.batch.kind == kind), kind, yard, [])
@@ -96,5 +114,44 @@ proof fn none_is_overdrawn(lots: [Lot], yard: Yard, all: [Forecast], batch: Batc
     prove stocked.count_of(batch) > 0
     permutation_count_of(lots.map(lot => lot.batch), stocked, batch)
     prove any lot in lots { identical(lot.batch, batch) }
+  }
+}
+
+// The lots leave out no wood that the order could use.
+proof fn supply_is_whole(lots: [Lot], yard: Yard, earlier: [Forecast], order: Order, day: Int) {
+  require are_lots(lots, order.kind, yard, earlier)
+  claim supply_of(lots, order, day) == supply(yard, earlier, order, day)
+
+  batches = lots.map(lot => lot.batch)
+  stocked = in_stock(yard).filter(batch => batch.kind == order.kind)
+  prove supply_of(lots, order, day).units
+    == batches.sum(batch => usable(batch, left(yard, earlier, batch), order, day).units)
+  permutation_sum(
+    batches,
+    stocked,
+    batch => usable(batch, left(yard, earlier, batch), order, day).units,
+  )
+  prove stocked.sum(batch => usable(batch, left(yard, earlier, batch), order, day).units)
+    == supply(yard, earlier, order, day).units
+}
+
+proof fn date_is_right(lots: [Lot], yard: Yard, earlier: [Forecast], next: Forecast, today: Date) {
+  require are_lots(lots, next.order.kind, yard, earlier), is_earliest_for(lots, next, today)
+  claim is_earliest(yard, earlier, next, today)
+
+  prove every day in first_day(next.order, today)..=last_day {
+    supply_of(lots, next.order, day) == supply(yard, earlier, next.order, day)
+  } by {
+    supply_is_whole(lots, yard, earlier, next.order, day)
+  }
+
+  supply_is_whole(lots, yard, earlier, next.order, last_day)
+}
+
+proof fn dates_stay(yard: Yard, earlier: [Forecast], next: Forecast, today: Date) {
+  require every at, forecast in earlier { is_earliest(yard, earlier[..at], forecast, today) }
+  require is_earliest(yard, earlier, next, today)
+  claim every at, forecast in earlier + [next] {
+    is_earliest(yard, (earlier + [next])[..at], forecast, today)
   }
 }
