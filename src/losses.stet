@@ -38,16 +38,33 @@ fn add_lines(edit out: Report, lines: [Difference], title: Str, no_reason: Str) 
   out.tabulate(rows, [:left, :left, :left, :right, :left])
 }
 
-fn add_balance(edit out: Report, ledger: Ledger) {
+fn balance(ledger: Ledger) -> List<(Str, Solid)> {
+  claim result.size == 5
+  claim result[0] == ("In the yard", ledger.in_yard())
+  claim result[1] == ("Delivered", ledger.delivered)
+
+  // A loss is unexplained just when the owner gave no reason for it.
+  claim result[2].0 == "Explained losses" and result[3].0 == "Unexplained losses"
+  claim result[3].1
+    == ledger.losses.sum(loss => if loss.occasion.reason is none { loss.wood } else { 0 })
+
+  // The first four add up to the last, so no loss is left out or counted twice.
+  claim result[4] == ("Bought", ledger.bought)
+  claim result[0].1 + result[1].1 + result[2].1 + result[3].1 == result[4].1
+
   explained = ledger.losses.filter(loss => loss.occasion.reason is not none)
   unexplained = ledger.losses.filter(loss => loss.occasion.reason is none)
-  lines: List<(Str, Solid)> = [
+  [
     ("In the yard", ledger.in_yard()),
     ("Delivered", ledger.delivered),
     ("Explained losses", explained.sum(loss => loss.wood)),
     ("Unexplained losses", unexplained.sum(loss => loss.wood)),
     ("Bought", ledger.bought),
   ]
+}
+
+fn add_balance(edit out: Report, ledger: Ledger) {
+  lines = balance(ledger)
   figures = column(lines.map(line => line.1))
   var rows = List<List<Text>>()
   for index, (title, _) in lines { rows.push([title, figures[index]]) }
