@@ -17,6 +17,12 @@ pub fn dated(entry: Str, today: Date) -> Text {
 pub fn add(text: Str, line: Str) -> Added {
   claim if succeeds { result.book.starts_with(text) }
 
+  // The book gains just this entry, on a line of its own.
+  claim if succeeds {
+    ending = if text.is_empty() or text.ends_with("\n") { "" } else { "\n" }
+    result.book == text + ending + line + "\n"
+  }
+
   if line.chars.any(char => char.is_unsafe_to_print()) {
     fail NotAdded { message: "an entry has to be one line of plain text" }
   }

@@ -47,6 +47,12 @@ test "a refusal says what was expected, and how the entry is written" {
   expect refusal("2026-03-01 split L1 1 solid into B1 50cm 1 solid").starts_with("split wood is")
 }
 
+test "a reason can't be empty, and wood is either dry or any" {
+  expect refusal("2026-03-01 measure B1 1 loose because").starts_with("expected a reason")
+  expect refusal("2026-03-01 order Mari birch 50cm 5 loose wet")
+    .starts_with("expected 'dry' or 'any', but found 'wet'")
+}
+
 test "any text after a verb is read or refused" (verb: Verb, rest: Text) {
   _ = action_of("{verb.name} {rest}") catch Mistake(e) { expect e.message.contains("Write: ") }
 }

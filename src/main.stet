@@ -81,6 +81,10 @@ fn print_forms() {
 }
 
 fn run(path: Path, command: Command) -> u8 {
+  // Only `add` changes the book, and only by one `io.update`, which saves it whole or not at all.
+  claim never uses files except [io.read_text, io.update, today]
+  claim if command is :add(_) { io.update.calls.size <= 1 } else { io.update never called }
+
   match command {
     :add(words) => {
       if words.is_empty() { print_forms() } else { add_entry(path, words.join(" ")) }

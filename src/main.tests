@@ -1,6 +1,6 @@
 // These tests run the real main on a simulated machine.
 import server/scenarios {
-  CommandResult, check_all_or_nothing, check_concurrent, read_file, run_command,
+  CommandResult, check_all_or_nothing, check_concurrent, read_file, read_file_bytes, run_command,
 }
 
 const spring = """
@@ -160,6 +160,14 @@ test "a refused entry leaves the book as it was" with scenarios {
     expect run_command("yard add {refusal.entry}")
       == CommandResult { exit_code: 1, stderr: "firewood: not added: {refusal.message}\n" }
     expect read_file("yard") == spring
+  })
+}
+
+test "a book that isn't UTF-8 is left as it was" with scenarios {
+  latin1 = concat(["2026-03-01 buy L1 m", [0xe4], "nd 5 solid\n"])
+  scenarios.run(main, autostart: false, files: [("yard", latin1[..])], () => {
+    expect run_command("yard add 2026-03-02 buy L2 birch 5 solid").exit_code == 2
+    expect read_file_bytes("yard") == latin1
   })
 }
 
