@@ -1,0 +1,35 @@
+#!/bin/sh
+# Runs each command at the limits in NOTES.md, where a sum or a date could overflow: as much wood as
+# can be counted, the smallest and the largest factor, and wood that's dry on the calendar's last day.
+set -e
+
+awk 'BEGIN {
+  print "0001-01-01 factor birch 50cm loose 0.0001"
+  print "0001-01-01 factor birch 50cm bag100000 100"
+  print "0001-01-01 drying birch 50cm 1200 months"
+  for (i = 0; i < 922; i++) {
+    print "9899-12-31 buy L" i, "birch 1000000000 solid"
+    print "9899-12-31 split L" i, "all solid into B" i, "50cm loose"
+  }
+  print "9899-12-31 order Bags birch 50cm 1000000000 bag100000 dry for 0001-01-01"
+  print "9899-12-31 order Load birch 50cm 1000000000 loose dry for 9999-12-31"
+}' > yard.txt
+
+"$PROGRAM" yard.txt stock --in loose --on 9999-12-30 > out
+grep -q '^all  *0\.000  9220000000000000\.000$' out
+
+"$PROGRAM" yard.txt stock --in bag100000 --on 9999-12-31 > out
+grep -q '^all  *9220000000  9220000000$' out
+
+"$PROGRAM" yard.txt losses --on 9999-12-31 > out
+grep -q '^Bought  *922000000000\.000$' out
+
+# The bags take all of the first hundred batches.
+"$PROGRAM" yard.txt orders --on 9899-12-31 > out
+grep -q '^Bags .* 9999-12-31 late  B0 10000000, .*, B99 10000000$' out
+grep -q '^Load .* 9999-12-31  *B100 1000000000\.000$' out
+
+code=0
+"$PROGRAM" yard.txt add 9900-01-01 buy More birch 1000000000 solid 2> err || code=$?
+test "$code" = 1
+grep -q 'the purchases add up to more than can be counted' err
