@@ -27,6 +27,7 @@ pub fn forecasts(yard: Yard, today: Date) -> List<Forecast> {
     == yard.orders.entry_list().filter(order => order.value.due > 0).map(order => order.key)
   claim every forecast in result { yard.orders.get(forecast.name) == forecast.order }
 
+  // It gets only wood of its own kind, which is dry in time if it has to be.
   claim every forecast in result { has_right_wood(yard, forecast) }
 
   // All the orders together get no more than a batch holds.
@@ -37,10 +38,10 @@ pub fn forecasts(yard: Yard, today: Date) -> List<Forecast> {
 
   var lots_by_kind = lots_to_draw_on(yard, today), all = List<Forecast>()
   for name, order in yard.orders {
+    // Each kind's lots are its batches, with the wood that the orders so far have left.
     invariant every kind: Kind { are_lots(lots_by_kind.get(kind) else [], kind, yard, all) }
-    invariant every at, forecast in all { is_earliest(yard, all[..at], forecast, today) }
-    invariant every forecast in all { has_right_wood(yard, forecast) }
-    invariant every forecast in all { yard.orders.get(forecast.name) == forecast.order }
+
+    // The orders that are done and those that remain are all the open ones.
     invariant all.map(forecast => forecast.name)
         + _rest.entry_list().filter(one => one.value.due > 0).map(one => one.key)
       == yard.orders.entry_list().filter(one => one.value.due > 0).map(one => one.key)
@@ -50,7 +51,6 @@ pub fn forecasts(yard: Yard, today: Date) -> List<Forecast> {
     forecast = serve(edit lots_by_kind.get_or_insert(order.kind, []), name, order, today)
     proof wood_is_right(before.get(order.kind) else [], yard, all, forecast)
     proof date_is_right(before.get(order.kind) else [], yard, all, forecast, today)
-    proof dates_stay(yard, all, forecast, today)
     proof lots_follow(before.get(order.kind) else [], lots_by_kind[order.kind], yard, all, forecast)
     prove every kind: Kind {
       if kind != order.kind {
@@ -98,7 +98,6 @@ fn draws_of(lots: [Lot], amounts: [Amount]) -> List<Draw> {
 
   var draws = List<Draw>()
   for at, amount in amounts {
-    invariant draws.sum(draw => draw.amount) == amounts[..at].sum()
     invariant every other, lot in lots {
       drawn(draws, lot.batch.name) == if other < at { amounts[other] } else { 0 }
     }
@@ -120,7 +119,6 @@ fn lots_to_draw_on(yard: Yard, today: Date) -> Map<Kind, List<Lot>> {
   lots.sort_by(lot => -days_to_dry(lot.batch, today))
   by_kind = lots.group_by(lot => lot.batch.kind)
   prove every kind: Kind { are_lots(by_kind.get(kind) else [], kind, yard, []) } by {
-    prove identical(by_kind.get(kind) else [], lots.filter(lot => lot.batch.kind == kind))
     lots_start(unsorted, lots, kind, yard)
   }
 

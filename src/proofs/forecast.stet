@@ -74,15 +74,11 @@ proof fn lots_start(unsorted: [Lot], sorted: [Lot], kind: Kind, yard: Yard) {
 
   lots = sorted.filter(lot => lot.batch.kind == kind)
   permutation_distinct(sorted, unsorted, lot => lot.batch.name)
-  prove lots.all_distinct(lot => lot.batch.name)
   permutation_map(sorted, unsorted, lot => lot.batch)
-  permutation_filter(sorted.map(lot => lot.batch), in_stock(yard), batch => batch.kind == kind)
   prove identical(
     lots.map(lot => lot.batch),
     sorted.map(lot => lot.batch).filter(batch => batch.kind == kind),
   )
-  permutation_all(sorted, unsorted, lot => is_lot(lot, lot.batch.kind, yard, []))
-  prove every lot in lots { is_lot(lot, kind, yard, []) }
 }
 
 proof fn wood_is_right(lots: [Lot], yard: Yard, earlier: [Forecast], forecast: Forecast) {
@@ -110,9 +106,6 @@ proof fn none_is_overdrawn(lots: [Lot], yard: Yard, all: [Forecast], batch: Batc
 
   if yard.ledger.stock(batch.name) > 0 {
     prove in_stock(yard).count_of(batch) > 0
-    stocked = in_stock(yard).filter(one => one.kind == batch.kind)
-    prove stocked.count_of(batch) > 0
-    permutation_count_of(lots.map(lot => lot.batch), stocked, batch)
     prove any lot in lots { identical(lot.batch, batch) }
   }
 }
@@ -143,15 +136,5 @@ proof fn date_is_right(lots: [Lot], yard: Yard, earlier: [Forecast], next: Forec
     supply_of(lots, next.order, day) == supply(yard, earlier, next.order, day)
   } by {
     supply_is_whole(lots, yard, earlier, next.order, day)
-  }
-
-  supply_is_whole(lots, yard, earlier, next.order, last_day)
-}
-
-proof fn dates_stay(yard: Yard, earlier: [Forecast], next: Forecast, today: Date) {
-  require every at, forecast in earlier { is_earliest(yard, earlier[..at], forecast, today) }
-  require is_earliest(yard, earlier, next, today)
-  claim every at, forecast in earlier + [next] {
-    is_earliest(yard, (earlier + [next])[..at], forecast, today)
   }
 }
