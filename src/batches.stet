@@ -25,7 +25,7 @@ fn Figures.set(edit self, figure: Figure) {
   }
 }
 
-fn Figures.lacks(self, figure: Figure) -> Bool {
+pub fn Figures.lacks(self, figure: Figure) -> Bool {
   claim if figure is :factor(measure, _) {
     result == (@factors.get(measure) is none)
   } else {
@@ -94,7 +94,7 @@ pub fn Batch.months_dried(self, date: Date) -> Int {
 
 pub type Batches {
   // The figures that the next batch of each kind will start with.
-  standards: Map<Kind, Figures> = Map(),
+  pub readonly standards: Map<Kind, Figures> = Map(),
   pub readonly by_name: Map<Text, Batch> = Map(),
 }
   claim every name, batch in @by_name { batch.name == name }

@@ -1,7 +1,7 @@
 // What each entry has to do to the yard. `Yard.apply` is proved against these rules, and none of
 // them is ever run. They read the factors from the batch itself, and share no code with `apply`.
 import time { Date }
-import ./batches { is_set }
+import ./batches { Figures, Kind, is_set }
 import ./entries { Action, Delivery, Entry, Portion, Source, Split, Target }
 import ./ledger { Difference, Occasion, Pile }
 import ./measures { Amount, Factor, Measure, Solid }
@@ -41,11 +41,24 @@ pub spec fn are_batches_kept(before: Yard, after: Yard, action: Action) -> Bool 
       and now.split_on == batch.split_on
       and match action {
         :figure(:batch(own), figure) if own == name => is_set(batch.figures, now.figures, figure)
-        // `Batches.set_standard` says which of these get it.
-        :figure(:kind(kind), figure) if kind == batch.kind =>
-          is_set(batch.figures, now.figures, figure) or identical(now, batch)
+        :figure(:kind(kind), figure) if kind == batch.kind and batch.figures.lacks(figure) =>
+          is_set(batch.figures, now.figures, figure)
         else => identical(now, batch)
       }
+  }
+}
+
+spec fn standard(yard: Yard, kind: Kind) -> Figures {
+  yard.batches.standards.get(kind) else Figures {}
+}
+
+pub spec fn are_standards_kept(before: Yard, after: Yard, action: Action) -> Bool {
+  every kind: Kind {
+    if action is :figure(:kind(named), figure) and named == kind {
+      is_set(standard(before, kind), standard(after, kind), figure)
+    } else {
+      identical(standard(after, kind), standard(before, kind))
+    }
   }
 }
 
@@ -117,12 +130,13 @@ spec fn is_bought(before: Yard, after: Yard, logs: Text, amount: Amount) -> Bool
     and is_taken(before, after, Pile { name: logs, measure: :solid }, -wood)
 }
 
-// The batch is new, is of the species of its logs, and starts drying that day.
+// The batch is new, is of the species of its logs, has its own kind's figures, and starts drying.
 spec fn is_started(before: Yard, after: Yard, split: Split, date: Date) -> Bool {
   batch = after.batches.by_name.get(split.batch) else return false
   not before.batches.by_name.has(split.batch)
     and batch.kind.species == before.logs.get(split.logs)
     and batch.kind.length == split.length
+    and identical(batch.figures, standard(before, batch.kind))
     and batch.split_on == date
 }
 
