@@ -104,6 +104,10 @@ pub fn Ledger.transfer(
     }
   }
 
+  claim if source.name == target.name {
+    every name: Text { @stock(name) <= (old self).stock(name) }
+  }
+
   // What didn't arrive gets a line of its own.
   claim if succeeds and arrived < taken {
     @losses == old @losses + [Difference { pile: source, wood: taken - arrived, occasion }]
@@ -152,6 +156,7 @@ pub fn Ledger.deliver(edit self, pile: Pile, wood: Solid) {
   }
 
   claim @losses == old @losses
+  claim every name: Text { @stock(name) <= (old self).stock(name) }
 
   if wood > @held(pile) { fail Refusal.not_enough }
   @piles.get_or_insert(pile, 0) -= wood
