@@ -32,3 +32,30 @@ test "a species' factor counts from the start of its day" {
     """)
   expect book.yard_on(new_year).ledger.in_yard() == 6.3
 }
+
+test "a batch keeps its figures when new ones are entered later on the day that it was split" {
+  yard = Book.parse("""
+    2026-03-01 factor birch 50cm stacked 0.7
+    2026-03-01 drying birch 50cm 12 months
+    2026-03-01 buy L1 birch 20 solid
+    2026-03-15 split L1 10 solid into B1 50cm 13.5 stacked
+    2026-03-15 factor birch 50cm stacked 0.6
+    2026-03-15 drying birch 50cm 4 months
+    2026-03-15 split L1 6 solid into B2 50cm 10 stacked
+    """)
+    .yard_on(new_year)
+  expect yard.ledger.losses.map(loss => loss.wood) == [0.55]
+  expect yard.batches.by_name.map((_, batch) => batch.factor(:stacked)) == [0.7, 0.6]
+  expect yard.batches.by_name.map((_, batch) => batch.figures.drying_months) == [12, 4]
+}
+
+test "a batch that lacked a factor takes the first of two that are entered that day" {
+  yard = Book.parse("""
+    2026-03-01 buy L1 birch 7 solid
+    2026-03-01 split L1 all solid into B1 50cm 9 stacked
+    2026-03-01 factor birch 50cm stacked 0.7
+    2026-03-01 factor birch 50cm stacked 0.6
+    """)
+    .yard_on(new_year)
+  expect yard.batches.by_name["B1"].factor(:stacked) == 0.7
+}
