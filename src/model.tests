@@ -137,6 +137,25 @@ test "every order that has a date can be delivered on it, all together" (seed: u
     == promises.filter(promise => promise.date is none).map(promise => promise.name)
 }
 
+// This doesn't rest on the model's idea of the order of entries: each book is compared with itself.
+test "an entry that isn't backdated rewrites no batch's figures and no earlier loss" (seed: u32) {
+  set_time_limit(120s)
+  var dice = Dice(seed), text = "", before = Book.parse("").yard_on(end_of_time)
+  for entry in random_books(edit dice).entries.sorted_by(one => one.date) {
+    text.add("{entry.line()}\n")
+    after = Book.parse(text).yard_on(end_of_time)
+    expect after.ledger.losses.first_items(before.ledger.losses.size) == before.ledger.losses
+    for name, batch in before.batches.by_name {
+      if entry.step is :own_factor(own, _, _) | :own_drying(own, _) and own == name { continue }
+      (had, has) = (batch.figures, after.batches.by_name[name].figures)
+      expect had.factors.all((measure, factor) => has.factors.get(measure) == factor)
+      expect had.drying_months is none or has.drying_months == had.drying_months
+    }
+
+    before = after
+  }
+}
+
 // Names what's worth trying about an entry.
 fn features(step: Step) -> List<Text> {
   match step {
