@@ -24,7 +24,7 @@ SPEC.md is silent on these. Each has the answer that the program gives today.
 
 ## Other rules
 - Entries count in date order, and those of one day as they were written. But a factor or drying time
-  for a species and length counts from the start of its day.
+  that a species and length lacked counts from the start of its day.
 - A report leaves out entries dated after its day, and says so if that day wasn't given by `--on`.
 - Each splitting makes a new batch, and a batch's wood never moves to another.
 - Names of logs, batches and orders are single words, are case-sensitive and are never reused. A

@@ -1,19 +1,20 @@
 // The yard book: a text with an entry on each line, from which all else is worked out.
 import time { Date }
+import ./batches { Kind }
 import ./entries { Entry }
 import ./ledger { Difference }
+import ./measures { Measure }
 import ./yard { Yard }
 
 pub data BadLine { line: Int, message: Text }
 
-data Line { number: Int, entry: Entry }
+data Line { number: Int, entry: Entry, opens_day: Bool = false }
 
 fn Line.apply_to(self, edit yard: Yard) {
   yard.apply(@entry) catch e { fail BadLine { line: @number, message: e.message } }
 }
 
-// The entries in date order. Within a day, the figures for a species and length come first, so that
-// a missing one can be added afterwards. The rest stay in the order in which they were written.
+// The entries in the order in which they count.
 pub type Book { lines: List<Line> }
 
 pub fn Book.parse(text: Str) -> Book {
@@ -24,8 +25,25 @@ pub fn Book.parse(text: Str) -> Book {
     if parsed is some(entry) { lines.push(Line { number, entry }) }
   }
 
-  lines.sort_by(line => (line.entry.date, line.entry.action is not :figure(:kind(_), _)))
+  put_in_order(edit lines)
   Book { lines }
+}
+
+// Entries count by date, and then as they were written. But a figure that its species and length
+// lacked counts from the start of its day, so that it can be added afterwards. One that replaces a
+// figure has to stay in its place, or it would reach the batches that were split before it.
+fn put_in_order(edit lines: List<Line>) {
+  lines.sort_by(line => line.entry.date)
+
+  // A drying time has no measure.
+  var given = Set<(Kind, Measure?)>()
+  for edit line in lines {
+    :figure(:kind(kind), figure) = line.entry.action else continue
+    measure: Measure? = if figure is :factor(packing, _) { packing } else { none }
+    line.opens_day = given.add((kind, measure))
+  }
+
+  lines.sort_by(line => (line.entry.date, not line.opens_day))
 }
 
 // Returns the yard as it was at the end of this day.

@@ -24,7 +24,7 @@ test "wood can't be split so late that it would dry after the calendar ends" {
   expect book.yard_on(Date { year: 9999, month: 12, day: 31 }) fails BadLine { line: 2, .. }
 }
 
-test "a species' factor counts from the start of its day" {
+test "a factor that was missing counts from the start of its day" {
   book = Book.parse("""
     2026-03-01 buy L1 birch 7 solid
     2026-03-01 split L1 all solid into B1 50cm 9 stacked

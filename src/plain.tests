@@ -65,14 +65,24 @@ pub fn replay(entries: [Dated], last: Date) -> PlainYard {
   for date in Set.of(entries.map(entry => entry.date)).keys().sorted() {
     if date > last { break }
     steps = entries.filter(entry => entry.date == date).map(entry => entry.step)
-    for step in steps.filter(is_standard) { yard.apply(step, date) }
-    for step in steps.filter(one => not is_standard(one)) { yard.apply(step, date) }
+    var rest = List<Step>()
+    for step in steps {
+      if yard.was_missing(step) { yard.apply(step, date) } else { rest.push(step) }
+    }
+
+    for step in rest { yard.apply(step, date) }
   }
 
   yard
 }
 
-fn is_standard(step: Step) -> Bool { step is :factor(_, _, _) | :drying(_, _) }
+fn PlainYard.was_missing(self, step: Step) -> Bool {
+  match step {
+    :factor(wood, form, _) => not (@factors.get(wood) else Map()).has(form)
+    :drying(wood, _) => not @months.has(wood)
+    else => false
+  }
+}
 
 fn PlainYard.apply(edit self, step: Step, date: Date) {
   match step {
