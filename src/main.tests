@@ -259,3 +259,13 @@ test "of the batches that are dry, the oldest is sold first" with scenarios {
     expect run_command("yard orders --on 2026-12-01").stdout.ends_with("B1 7.000, B2 1.000\n")
   })
 }
+
+test "wood that's kept in a measure with no factor is pointed out" with scenarios {
+  with_book(spring + "2026-06-01 move A1 2 stacked into loose", () => {
+    result = run_command("yard stock --on 2026-06-01")
+    expect result.stdout.contains("3.000 stacked, loose   3.600\n")
+    expect result.exit_code == 3
+    expect result.stderr
+      == "firewood: A1 has no loose factor by this date. Enter: factor alder 30cm loose FACTOR\n"
+  })
+}
