@@ -14,6 +14,7 @@ import ./plain {
 import ./printout { Printout, rows_of }
 import ./report { Report }
 import ./stock
+import ./yard { Yard }
 
 const first_day = Date { year: 2027, month: 8, day: 1 }  // 29 February is half a year away.
 
@@ -153,6 +154,34 @@ test "an entry that isn't backdated rewrites no batch's figures and no earlier l
     }
 
     before = after
+  }
+}
+
+// A report that says nothing about a missing factor mustn't have needed it.
+fn Books.expect_told(self, make: fn(Yard, Date) -> Report) {
+  yard = Book.parse(@text).yard_on(@last_day)
+  report = make(yard, @last_day)
+  var text = @text
+  for name, batch in yard.batches.by_name {
+    for form in Form.all {
+      is_told = report.gaps.any(gap => gap.starts_with("{name} has no {form.name} factor"))
+      if batch.factor(measure_of(form)) is none and not is_told {
+        text.add("{@last_day} factor {name} {form.name} 0.03\n")
+      }
+    }
+  }
+
+  expect make(Book.parse(text).yard_on(@last_day), @last_day).text == report.text
+}
+
+test "a report names every missing factor that would change it" (seed: u32) {
+  set_time_limit(120s)
+  var dice = Dice(seed)
+  books = random_books(edit dice)
+  books.expect_told(forecast.report)
+  books.expect_told((yard, date) => losses.report(yard.ledger, date))
+  for form in Form.all {
+    books.expect_told((yard, date) => stock.report(yard, date, measure_of(form)))
   }
 }
 
