@@ -40,7 +40,7 @@ SPEC.md is silent on these. Each has the answer that the program gives today.
   fill the order, its date is "unknown".
 - A stock total that would need a missing factor isn't printed. A batch with no drying months isn't dry.
 - Wood can be kept stacked or loose before its batch has that factor, if no amount is given for it.
-  "Kept as" then shows the measure alone, with no warning.
+  "Kept as" then shows the measure alone, and `stock` asks for the factor.
 - A delivery may take wood that the forecast held for another order, since the book records what
   happened. It can't be more than the order has left, or in another measure.
 - So that the arithmetic is exact, an amount has up to 3 decimals and is at most a billion, a factor

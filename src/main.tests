@@ -65,8 +65,11 @@ test "a batch without drying months isn't counted as dry" with scenarios {
   with_book(spring + "2026-05-01 split L1 1 solid into B3 25cm loose", () => {
     result = run_command("yard stock --on 2036-05-01")
     expect result.exit_code == 3
-    expect result.stderr
-      == "firewood: B3 has no drying months by this date. Enter: drying birch 25cm N months\n"
+    expect result.stderr == """
+      firewood: B3 has no loose factor by this date. Enter: factor birch 25cm loose FACTOR
+      firewood: B3 has no drying months by this date. Enter: drying birch 25cm N months
+
+      """
     expect result.stdout.contains("birch 25cm   0.000   1.000\n")
   })
 }

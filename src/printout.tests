@@ -92,7 +92,10 @@ fn Printout.batch(edit self, yard: PlainYard, name: Str, date: Date, form: Form)
     piles.join(", "),
     total(yard, [name], form),
   ])
-  if batch.factor(form) is none { _ = @lacking.add("{name} has no {form.name} factor") }
+  for shown in Form.all.filter(one => one == form or yard.held(name, one) > 0) {
+    if batch.factor(shown) is none { _ = @lacking.add("{name} has no {shown.name} factor") }
+  }
+
   if batch.months is none { _ = @lacking.add("{name} has no drying months") }
 }
 

@@ -101,6 +101,10 @@ pub fn report(yard: Yard, date: Date, measure: Measure) -> Report {
     name = holding.name
     batch = yard.batches.by_name[name]
     if holding.amount is none { _ = out.gaps.add(missing_factor(batch, measure)) }
+    for (packing, _) in piles[name] {
+      if batch.factor(packing) is none { _ = out.gaps.add(missing_factor(batch, packing)) }
+    }
+
     if batch.dry_on() is none { _ = out.gaps.add(missing_drying(batch)) }
     rows.push([
       name,

@@ -27,6 +27,10 @@ add 2026-03-01 split L1 8 solid into B1 50cm stacked
 expect_exit 1 "$PROGRAM" yard.txt add move B1 all stacked into 21 loose
 expect_text err 'that would create wood'
 
+expect_exit 3 "$PROGRAM" yard.txt stock --in loose
+expect_text err 'B1 has no stacked factor'
+
+add 2026-03-01 factor birch 50cm stacked 0.7
 expect_exit 0 "$PROGRAM" yard.txt stock --in loose
 expect_text out 'all         20.000  20.000'
 
