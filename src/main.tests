@@ -272,3 +272,12 @@ test "wood that's kept in a measure with no factor is pointed out" with scenario
       == "firewood: A1 has no loose factor by this date. Enter: factor alder 30cm loose FACTOR\n"
   })
 }
+
+test "a backdated entry is accepted once its missing factor is entered as advised" with scenarios {
+  with_book(spring, () => {
+    move = "yard add 2026-06-01 move A1 2 stacked into 3 loose"
+    advice = run_command(move).stderr.trim().cut_text("Enter: ").1 else panic("there's advice")
+    expect run_command("yard add {advice.replace("FACTOR", "0.4")}").exit_code == 0
+    expect run_command(move).exit_code == 0
+  })
+}

@@ -161,3 +161,15 @@ test "an order is placed once, and closed once" {
   expect refusal([any_order, "cancel Mari", each("cancel Mari", "deliver Mari from B1 stacked")])
     == "order Mari has been filled or cancelled"
 }
+
+test "an entry that would leave part of a bag is accepted after what its refusal advises" {
+  (bagging, factor) = ("move B1 stacked into 40 bag40", "factor B1 bag60 0.037")
+  (from_bags, from_loose) = each(
+    ("move B1 10 bag40 into bag60", "move B1 all loose into bag60"),
+    ("deliver Mari 0.1 loose from B1 bag40", "deliver Mari 0.1 loose from B1 loose"),
+  )
+  expect refusal([bagging, factor, any_order, from_bags])
+    == "that would leave part of a bag. Move whole bags into loose first, and take it from there"
+  expect refusal([bagging, factor, any_order, "move B1 10 bag40 into loose", from_loose])
+    == "accepted"
+}
