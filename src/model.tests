@@ -185,6 +185,40 @@ test "a report names every missing factor that would change it" (seed: u32) {
   }
 }
 
+// Returns the book after the owner has typed what a message tells him to, long after its entries.
+fn as_advised(text: Str, message: Str) -> Text? {
+  advice = try message.cut_text("Enter: ").1
+  entry = advice.replace("FACTOR", "0.03").replace("N months", "6 months")
+  "{text}{adding.dated(entry, end_of_time)}\n"
+}
+
+fn refusal_of(text: Str) -> Text? {
+  _ = Book.parse(text).yard_on(end_of_time) catch bad { return bad.message }
+  none
+}
+
+fn warnings_of(text: Str, date: Date) -> Set<Text> {
+  yard = Book.parse(text).yard_on(date)
+  stock.report(yard, date, :bags(40)).gaps.union(forecast.report(yard, date).gaps)
+}
+
+test "a missing figure that's entered as advised isn't asked for again" (seed: u32) {
+  set_time_limit(120s)
+  var dice = Dice(seed)
+  books = random_books(edit dice)
+  date = dice.day(books.last_day, -60)
+  for warning in warnings_of(books.text, date) {
+    mended = as_advised(books.text, warning) else panic("every warning has advice")
+    expect not warnings_of(mended, date).has(warning)
+  }
+
+  for _ in 0..40 {
+    text = "{books.text}{Dated { date, step: dice.step(books.yard, date) }.line()}\n"
+    refusal = refusal_of(text) else continue
+    if as_advised(text, refusal) is some(mended) { expect refusal_of(mended) != refusal }
+  }
+}
+
 // Names what's worth trying about an entry.
 fn features(step: Step) -> List<Text> {
   match step {
