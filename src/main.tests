@@ -51,7 +51,7 @@ test "a missing factor leaves its batch and its totals without a figure" with sc
     result = run_command("yard stock --in bag40 --on 2026-08-01")
     expect result.exit_code == 3
     expect result.stderr
-      == "firewood: A1 has no bag40 factor by this date. Enter: factor alder 30cm bag40 FACTOR\n"
+      == "firewood: A1 has no bag40 factor by this date. Enter: 2026-05-01 factor alder 30cm bag40 FACTOR\n"
     expect result.stdout.contains("5.000 stacked   no factor\n")
     expect result.stdout.contains("""
       birch 50cm    0        472
@@ -66,8 +66,8 @@ test "a batch without drying months isn't counted as dry" with scenarios {
     result = run_command("yard stock --on 2036-05-01")
     expect result.exit_code == 3
     expect result.stderr == """
-      firewood: B3 has no loose factor by this date. Enter: factor birch 25cm loose FACTOR
-      firewood: B3 has no drying months by this date. Enter: drying birch 25cm N months
+      firewood: B3 has no loose factor by this date. Enter: 2026-05-01 factor birch 25cm loose FACTOR
+      firewood: B3 has no drying months by this date. Enter: 2026-05-01 drying birch 25cm N months
 
       """
     expect result.stdout.contains("birch 25cm   0.000   1.000\n")
@@ -249,8 +249,8 @@ test "an order isn't dated from a batch that lacks a figure" with scenarios {
 
         """,
       stderr: """
-        firewood: A1 has no loose factor by this date. Enter: factor alder 30cm loose FACTOR
-        firewood: B3 has no drying months by this date. Enter: drying birch 25cm N months
+        firewood: A1 has no loose factor by this date. Enter: 2026-05-01 factor alder 30cm loose FACTOR
+        firewood: B3 has no drying months by this date. Enter: 2026-06-01 drying birch 25cm N months
 
         """,
     }
@@ -269,7 +269,7 @@ test "wood that's kept in a measure with no factor is pointed out" with scenario
     expect result.stdout.contains("3.000 stacked, loose   3.600\n")
     expect result.exit_code == 3
     expect result.stderr
-      == "firewood: A1 has no loose factor by this date. Enter: factor alder 30cm loose FACTOR\n"
+      == "firewood: A1 has no loose factor by this date. Enter: 2026-05-01 factor alder 30cm loose FACTOR\n"
   })
 }
 

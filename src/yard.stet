@@ -59,11 +59,16 @@ pub fn Yard.apply(edit self, entry: Entry) {
 }
 
 pub fn missing_factor(batch: Batch, measure: Measure) -> Text {
-  "{batch.name} has no {measure} factor by this date. Enter: factor {batch.kind} {measure} FACTOR"
+  missing(batch, "{measure} factor", "factor {batch.kind} {measure} FACTOR")
 }
 
 pub fn missing_drying(batch: Batch) -> Text {
-  "{batch.name} has no drying months by this date. Enter: drying {batch.kind} N months"
+  missing(batch, "drying months", "drying {batch.kind} N months")
+}
+
+// With no date the entry would be for today, which is too late for whatever needed it earlier.
+fn missing(batch: Batch, figure: Str, entry: Str) -> Text {
+  "{batch.name} has no {figure} by this date. Enter: {batch.split_on} {entry}"
 }
 
 fn Yard.batch(self, name: Str) -> read Batch {
@@ -262,6 +267,8 @@ fn Yard.check_holds(self, pile: Pile, wood: Solid) {
 fn Yard.check_can_take(self, pile: Pile, wood: Solid) {
   @check_holds(pile, wood)
   if pile.measure is :bags(_) and wood % to_solid(1, @factor(pile)) != 0 {
-    fail mistake("that would leave part of a bag. Say how many bags were emptied")
+    fail mistake(
+      "that would leave part of a bag. Move whole bags into loose first, and take it from there"
+    )
   }
 }

@@ -54,7 +54,7 @@ test "splitting can't make wood, or use logs that aren't there" {
 
 test "a missing factor stops the entry" {
   expect refusal(["split L1 7 solid into B2 30cm 9 stacked"])
-    == "B2 has no stacked factor by this date. Enter: factor birch 30cm stacked FACTOR"
+    == "B2 has no stacked factor by this date. Enter: 2026-05-01 factor birch 30cm stacked FACTOR"
 }
 
 test "logs and batches each have a name of their own" {
