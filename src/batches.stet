@@ -82,6 +82,15 @@ pub fn Batch.dry_on(self) -> Date? {
 }
 
 pub fn Batch.is_dry(self, date: Date) -> Bool {
+  // The claims about deliveries, orders and stock all rest on this, so it's tied to the calendar.
+  claim if @figures.drying_months is some(months) {
+    passed = (date.year - @split_on.year) * 12 + date.month - @split_on.month
+    due_day = min(@split_on.day, time.days_in_month(date.year, date.month))
+    result == (passed > months or (passed == months and date.day >= due_day))
+  } else {
+    not result
+  }
+
   @dry_on() is some(dry_on) and dry_on.day_number() <= date.day_number()
 }
 
