@@ -1,5 +1,6 @@
 // What each entry has to do to the yard. `Yard.apply` is proved against these rules, and none of
-// them is ever run. They read the factors from the batch itself, and share no code with `apply`.
+// them is ever run. They read the factors from the batch itself. With `apply` they share only a
+// few getters, such as `Ledger.held` and `Batch.is_dry`, which other claims pin down.
 import time { Date }
 import ./batches { Figures, Kind, is_set }
 import ./entries { Action, Delivery, Entry, Portion, Source, Split, Target }
@@ -32,6 +33,18 @@ pub spec fn is_applied(before: Yard, after: Yard, entry: Entry) -> Bool {
     :deliver(delivery) => is_delivered(before, after, delivery, date)
     :figure(_, _) | :order(_, _) | :cancel(_) => identical(after.ledger, before.ledger)
   }
+}
+
+// A batch gets its factors by the species of its logs, so no entry may change that.
+pub spec fn are_logs_kept(before: Yard, after: Yard, action: Action) -> Bool {
+  :buy(name, _, _) = action else return identical(after.logs, before.logs)
+  is_new_name(before, name) and every other: Text {
+    other == name or after.logs.get(other) == before.logs.get(other)
+  }
+}
+
+spec fn is_new_name(yard: Yard, name: Text) -> Bool {
+  not yard.logs.has(name) and not yard.batches.by_name.has(name)
 }
 
 pub spec fn are_batches_kept(before: Yard, after: Yard, action: Action) -> Bool {
@@ -133,7 +146,7 @@ spec fn is_bought(before: Yard, after: Yard, logs: Text, amount: Amount) -> Bool
 // The batch is new, is of the species of its logs, has its own kind's figures, and starts drying.
 spec fn is_started(before: Yard, after: Yard, split: Split, date: Date) -> Bool {
   batch = after.batches.by_name.get(split.batch) else return false
-  not before.batches.by_name.has(split.batch)
+  is_new_name(before, split.batch)
     and batch.kind.species == before.logs.get(split.logs)
     and batch.kind.length == split.length
     and identical(batch.figures, standard(before, batch.kind))

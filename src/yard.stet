@@ -31,7 +31,8 @@ pub fn Yard.apply(edit self, entry: Entry) {
   // Each entry changes the piles by just what it says, converted by their own batch's factors.
   claim if succeeds { effects.is_applied(old self, self, entry) }
 
-  // It changes no figures and no orders but those that it's about.
+  // It changes no species, no figures and no orders but those that it's about.
+  claim if succeeds { effects.are_logs_kept(old self, self, entry.action) }
   claim if succeeds { effects.are_batches_kept(old self, self, entry.action) }
   claim if succeeds { effects.are_standards_kept(old self, self, entry.action) }
   claim if succeeds { effects.are_orders_kept(old self, self, entry.action) }
