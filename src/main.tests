@@ -281,3 +281,42 @@ test "a backdated entry is accepted once its missing factor is entered as advise
     expect run_command(move).exit_code == 0
   })
 }
+
+// Thorough runs damage this book, so it has every form of entry and of amount.
+const season = """
+  # 2026
+  2026-03-01 factor Mänd 50cm stacked 0,70
+  2026-03-01 factor mänd 50cm loose 0.4
+  2026-03-01 drying mänd 50cm 6 months
+  2026-03-02 buy L1 mänd 20 solid  # from Mart
+  2026-03-15 split L1 10 solid into B1 50cm 6x2x0.5+5x3x0,5 stacked because sawdust
+  2026-06-01 split L1 solid into B2 50cm 15 loose
+  2026-06-01 drying B2 1 month
+  2026-09-20 measure B1 13x2x0.5 stacked
+  2026-09-21 factor B1 bag40 0.025
+  2026-09-21 move B1 2 stacked into bag40
+  2026-09-22 lose L1 all solid because rot
+  2026-09-25 order Mari mänd 50cm 40 bag40 dry
+  2026-09-26 order Kool mänd 50cm 25 loose dry for 2026-11-01
+  2026-09-27 order Jaan mänd 50cm 10 stacked any
+  2026-09-28 deliver Mari from B1 bag40
+  2026-09-28 deliver Kool 2.5 loose from B2 loose
+  2026-09-29 cancel Jaan
+  """
+
+test "a season with every form of entry" with scenarios {
+  with_book(season, () => {
+    expect run_command("yard stock --in loose --on 2026-10-01").stdout
+      .ends_with("all        32.750  32.750\n")
+    expect run_command("yard losses --on 2026-10-01").stdout.ends_with("""
+      In the yard         13.100
+      Delivered            2.000
+      Explained losses     4.550
+      Unexplained losses   0.350
+      Bought              20.000
+
+      """)
+    expect run_command("yard orders --on 2026-10-01").stdout
+      .ends_with("22.500 loose  2026-11-01  2026-11-01  B1 20.250, B2 2.250\n")
+  })
+}
