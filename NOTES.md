@@ -12,6 +12,13 @@ SPEC.md is silent on these. Each has the answer that the program gives today.
   order can't get a date from that wood, and the shortfalls add up to what has to be split. The price
   is that one large order leaves the later ones of its kind without a date.
 - **Which losses are unexplained?** Any for which the owner gave no reason, also at splitting.
+- **Should later orders get a date while an earlier one's is "unknown"?** They do. The earlier order
+  holds nothing of a batch that lacks its factor, so their dates can move once that's entered. The
+  report warns of the factor, but their rows aren't marked. They could be "unknown" too.
+- **May the sides of a pile be given as solid volume or as bags?** Yes. `6x2x3 solid` is 36 solid m³,
+  although a pile of logs that size has less wood in it. It could be refused instead.
+- **Should logs count as stock in other measures, or towards an order's date?** They don't, since they
+  have no length and no day of splitting. The owner would have to give both in advance.
 
 ## Rules that must always hold
 1. Restacking, bagging, splitting or measuring never gives me more wood than I had.
@@ -21,16 +28,22 @@ SPEC.md is silent on these. Each has the answer that the program gives today.
 5. An order's date is the first day on which the wood that earlier orders left can fill it.
 6. A batch is converted by its own factors. If one is missing I'm told, and no other is borrowed.
 7. A refused entry leaves my book as it was, and an interrupted one is in it whole or not at all.
+8. An entry that isn't backdated changes no earlier loss, and no figure that a batch already has,
+   unless it's a figure for that batch by name.
 
 ## Other rules
 - Entries count in date order, and those of one day as they were written. But a factor or drying time
   that a species and length lacked counts from the start of its day.
+- A missing figure is asked for with the day on which its batch was split.
+- A `#` begins a comment in `add` too, even inside a name or a reason.
+- A comma is always a decimal comma, so `1,000` is one.
 - A report leaves out entries dated after its day, and says so if that day wasn't given by `--on`.
 - Each splitting makes a new batch, and a batch's wood never moves to another.
 - Names of logs, batches and orders are single words, are case-sensitive and are never reused. A
   species is a single word in any case.
-- Logs have no length, so they're only shown in solid m³, and they date no order until they're split.
 - Bags are whole, and each is filled from one batch. Wood that fills no bag stays where it was.
+- Amounts are shown rounded down, so a batch is listed with 0.000 until its last fraction of a litre
+  is measured away or written off.
 - A batch's own bag factor can't change while it has such bags filled.
 - A factor can't put more solid wood in a measure than there's room for, such as 1.43 in a stacked m³.
 - Orders are served as they were placed. Each takes the wettest wood that will do, and of wood that's
