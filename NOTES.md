@@ -3,22 +3,11 @@
 ## Open questions
 SPEC.md is silent on these. Each has the answer that the program gives today.
 
-- **Do winter months count as drying months?** Yes. A batch is dry a number of calendar months after
-  the day it was split. For wood split in autumn, the owner can give that batch more months.
-- **What if a stack measures more than the book has?** The stock stays as it was, since a looser
-  stack isn't more wood, and the surplus is listed after the losses. Nor does it take back an earlier
-  loss. If a purchase or an earlier measurement was wrong, the owner corrects that line.
-- **Does an order that can't be filled hold wood?** Yes. It holds all that it could use, so a later
-  order can't get a date from that wood, and the shortfalls add up to what has to be split. The price
-  is that one large order leaves the later ones of its kind without a date.
-- **Which losses are unexplained?** Any for which the owner gave no reason, also at splitting.
 - **Should later orders get a date while an earlier one's is "unknown"?** They do. The earlier order
   holds nothing of a batch that lacks its factor, so their dates can move once that's entered. The
   report warns of the factor, but their rows aren't marked. They could be "unknown" too.
 - **May the sides of a pile be given as solid volume or as bags?** Yes. `6x2x3 solid` is 36 solid m³,
   although a pile of logs that size has less wood in it. It could be refused instead.
-- **Should logs count as stock in other measures, or towards an order's date?** They don't, since they
-  have no length and no day of splitting. The owner would have to give both in advance.
 
 ## Rules that must always hold
 1. Restacking, bagging, splitting or measuring never gives me more wood than I had.
@@ -38,6 +27,12 @@ SPEC.md is silent on these. Each has the answer that the program gives today.
 - A `#` begins a comment in `add` too, even inside a name or a reason.
 - A comma is always a decimal comma, so `1,000` is one.
 - A report leaves out entries dated after its day, and says so if that day wasn't given by `--on`.
+- Winter months count as drying months. A batch is dry a number of calendar months after the day it
+  was split. For wood split in autumn, the owner can give that batch more months.
+- If a stack measures more than the book has, the surplus is listed after the losses. It's never added
+  to the stock, and takes back no earlier loss.
+- A loss for which the owner gave no reason is unexplained, also at splitting.
+- Logs count neither as stock in other measures nor towards an order's date.
 - Each splitting makes a new batch, and a batch's wood never moves to another.
 - Names of logs, batches and orders are single words, are case-sensitive and are never reused. A
   species is a single word in any case.
@@ -48,6 +43,8 @@ SPEC.md is silent on these. Each has the answer that the program gives today.
 - A factor can't put more solid wood in a measure than there's room for, such as 1.43 in a stacked m³.
 - Orders are served as they were placed. Each takes the wettest wood that will do, and of wood that's
   already dry, the oldest. It may count on any of a batch's wood, however that's kept today.
+- An order that can't be filled holds all the wood that it could use, so a later order can't get a date
+  from that wood, and the shortfalls add up to what has to be split.
 - An order is marked late if its earliest date is after the day that it's wanted.
 - A batch that lacks a figure isn't counted for an order that needs it. If the other batches can't
   fill the order, its date is "unknown".
