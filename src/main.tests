@@ -257,6 +257,88 @@ test "an order isn't dated from a batch that lacks a figure" with scenarios {
   })
 }
 
+// B1 is dry from 15 September and B2 from 1 December, and neither has a bag factor.
+const two_batches = """
+  2026-03-01 factor birch 50cm stacked 0.70
+  2026-03-01 drying birch 50cm 6 months
+  2026-03-02 buy L1 birch 20 solid
+  2026-03-15 split L1 7 solid into B1 50cm stacked
+  2026-06-01 split L1 7 solid into B2 50cm stacked
+
+  """
+
+const five_orders = two_batches + """
+  2026-06-02 factor birch 30cm stacked 0.75
+  2026-06-02 split L1 6 solid into B3 30cm stacked
+  2026-09-24 order Ants birch 50cm 2 stacked any
+  2026-09-25 order Mari birch 50cm 200 bag40 dry
+  2026-09-26 order Kool birch 50cm 10 stacked dry for 2026-10-10
+  2026-09-27 order Jaan birch 50cm 9 stacked any
+  2026-09-28 order Liis birch 30cm 3 stacked any
+
+  """
+
+test "an order is unsure while an earlier one of its kind has a batch not counted" with scenarios {
+  with_book(five_orders, () => {
+    expect run_command("yard orders --on 2026-10-01") == CommandResult {
+      exit_code: 3,
+      stdout: """
+        Open orders on 2026-10-01
+
+        Order  Wood            To deliver      Wanted      Earliest               From
+        Ants   birch 50cm any  2.000 stacked               2026-10-01             B2 2.000
+        Mari   birch 50cm dry  200 bag40                   unknown                B2 not counted, B1 not counted
+        Kool   birch 50cm dry  10.000 stacked  2026-10-10  2026-10-10 unsure      B1 10.000
+        Jaan   birch 50cm any  9.000 stacked               short by 1.000 unsure  B2 8.000
+        Liis   birch 30cm any  3.000 stacked               2026-10-01             B3 3.000
+
+        """,
+      stderr: """
+        firewood: B2 has no bag40 factor by this date. Enter: 2026-06-01 factor birch 50cm bag40 FACTOR
+        firewood: B1 has no bag40 factor by this date. Enter: 2026-03-15 factor birch 50cm bag40 FACTOR
+
+        """,
+    }
+
+    expect run_command("yard add 2026-03-15 factor birch 50cm bag40 0.025").exit_code == 0
+    expect run_command("yard orders --on 2026-10-01") == CommandResult {
+      stdout: """
+        Open orders on 2026-10-01
+
+        Order  Wood            To deliver      Wanted      Earliest         From
+        Ants   birch 50cm any  2.000 stacked               2026-10-01       B2 2.000
+        Mari   birch 50cm dry  200 bag40                   2026-10-01       B1 200
+        Kool   birch 50cm dry  10.000 stacked  2026-10-10  2026-12-01 late  B2 8.000, B1 2.000
+        Jaan   birch 50cm any  9.000 stacked               short by 8.143   B1 0.857
+        Liis   birch 30cm any  3.000 stacked               2026-10-01       B3 3.000
+
+        """,
+    }
+  })
+}
+
+test "an order that has a batch not counted is unsure itself, even if it's late" with scenarios {
+  orders = """
+    2026-09-01 factor B2 bag40 0.025
+    2026-09-25 order Mari birch 50cm 200 bag40 dry for 2026-10-10
+    2026-09-26 order Kool birch 50cm 10 stacked dry
+    """
+  with_book(two_batches + orders, () => {
+    expect run_command("yard orders --on 2026-10-01") == CommandResult {
+      exit_code: 3,
+      stdout: """
+        Open orders on 2026-10-01
+
+        Order  Wood            To deliver      Wanted      Earliest                From
+        Mari   birch 50cm dry  200 bag40       2026-10-10  2026-12-01 late unsure  B2 200, B1 not counted
+        Kool   birch 50cm dry  10.000 stacked              2026-10-01 unsure       B1 10.000
+
+        """,
+      stderr: "firewood: B1 has no bag40 factor by this date. Enter: 2026-03-15 factor birch 50cm bag40 FACTOR\n",
+    }
+  })
+}
+
 test "of the batches that are dry, the oldest is sold first" with scenarios {
   with_book(spring + "2026-12-01 order Mari birch 50cm 8 solid dry", () => {
     expect run_command("yard orders --on 2026-12-01").stdout.ends_with("B1 7.000, B2 1.000\n")
