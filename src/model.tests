@@ -185,6 +185,43 @@ test "a report names every missing factor that would change it" (seed: u32) {
   }
 }
 
+// Returns what the orders report has in its Earliest column, by order.
+fn earliest_column(text: Str, date: Date) -> Map<Text, Text> {
+  lines = forecast.report(Book.parse(text).yard_on(date), date).text.lines()
+  from = lines[2].find_bytes("Earliest") else return Map()
+  to = lines[2].find_bytes("From") else panic("that's the next column")
+  Map.of(lines[3..], line => (Text(line.cut(' ').0), Text(line[from..min(to, line.size)].trim())))
+}
+
+// This doesn't rest on the rule for the mark: the factors are entered, to see what moves.
+test "a date or a shortfall that isn't unsure stays as missing factors are entered" (seed: u32) {
+  set_time_limit(120s)
+  var dice = Dice(seed)
+  books = random_books(edit dice)
+  today = books.last_day
+  var text = books.text, told = earliest_column(text, today)
+  for name, batch in books.yard.batches {
+    for form in Form.all.filter(form => batch.factor(form) is none) {
+      factor = dice.factor(form)
+      step = dice.pick([Step.own_factor(name, form, factor), :factor(batch.wood, form, factor)])
+
+      // The factor of a species and length may have reached this batch by now.
+      had = Book.parse(text).yard_on(today).batches.by_name[name].factor(measure_of(form))
+      if had is not none { continue }
+
+      text.add("{Dated { date: dice.pick([batch.split_on, today]), step }.line()}\n")
+      now = earliest_column(text, today)
+      for order, earliest in told {
+        if earliest != "unknown" and not earliest.ends_with(" unsure") {
+          expect now[order] == earliest
+        }
+      }
+
+      told = now
+    }
+  }
+}
+
 // Returns the book after the owner has typed what a message tells him to, long after its entries.
 fn as_advised(text: Str, message: Str) -> Text? {
   advice = try message.cut_text("Enter: ").1
