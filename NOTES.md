@@ -3,9 +3,9 @@
 ## Open questions
 SPEC.md is silent on these. Each has the answer that the program gives today.
 
-- **Should later orders get a date while an earlier one's is "unknown"?** They do. The earlier order
-  holds nothing of a batch that lacks its factor, so their dates can move once that's entered. The
-  report warns of the factor, but their rows aren't marked. They could be "unknown" too.
+- **Should a date be `unsure` when an earlier order takes a batch that has no drying months?** It
+  isn't, if that order is for `any` wood and takes all of the batch, since nothing is then "not counted".
+  But once the months are entered, that order may take another batch, and a later one's date can move.
 - **May the sides of a pile be given as solid volume or as bags?** Yes. `6x2x3 solid` is 36 solid m³,
   although a pile of logs that size has less wood in it. It could be refused instead.
 
@@ -19,6 +19,8 @@ SPEC.md is silent on these. Each has the answer that the program gives today.
 7. A refused entry leaves my book as it was, and an interrupted one is in it whole or not at all.
 8. An entry that isn't backdated changes no earlier loss, and no figure that a batch already has,
    unless it's a figure for that batch by name.
+9. A date or a shortfall that isn't marked `unsure` stays as it is when I enter a factor that was
+   missing.
 
 ## Other rules
 - Entries count in date order, and those of one day as they were written. But a factor or drying time

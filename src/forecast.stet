@@ -18,7 +18,15 @@ pub data Draw { batch: Text, amount: Amount }
 // A batch that might have served the order, if it hadn't lacked a figure.
 pub data Gap { batch: Text, message: Text }
 
-pub data Forecast { name: Text, order: Order, date: Date?, draws: List<Draw>, gaps: List<Gap> }
+pub data Forecast {
+  name: Text,
+  order: Order,
+  date: Date?,
+  draws: List<Draw>,
+  gaps: List<Gap>,
+  // This order or an earlier one of its kind has a gap, so entering that figure may move it.
+  is_unsure: Bool,
+}
 
 // Orders are served in the order in which they were placed.
 pub fn forecasts(yard: Yard, today: Date) -> List<Forecast> {
@@ -37,6 +45,7 @@ pub fn forecasts(yard: Yard, today: Date) -> List<Forecast> {
   claim every at, forecast in result { is_earliest(yard, result[..at], forecast, today) }
 
   var lots_by_kind = lots_to_draw_on(yard, today), all = List<Forecast>()
+  var unsure_kinds = Set<Kind>()
   for name, order in yard.orders {
     // Each kind's lots are its batches, with the wood that the orders so far have left.
     invariant every kind: Kind { are_lots(lots_by_kind.get(kind) else [], kind, yard, all) }
@@ -48,7 +57,9 @@ pub fn forecasts(yard: Yard, today: Date) -> List<Forecast> {
 
     if order.due == 0 { continue }
     spec before = lots_by_kind
-    forecast = serve(edit lots_by_kind.get_or_insert(order.kind, []), name, order, today)
+    follows_gap = unsure_kinds.has(order.kind)
+    forecast =
+      serve(edit lots_by_kind.get_or_insert(order.kind, []), name, order, today, follows_gap)
     proof wood_is_right(before.get(order.kind) else [], yard, all, forecast)
     proof date_is_right(before.get(order.kind) else [], yard, all, forecast, today)
     proof lots_follow(before.get(order.kind) else [], lots_by_kind[order.kind], yard, all, forecast)
@@ -60,6 +71,7 @@ pub fn forecasts(yard: Yard, today: Date) -> List<Forecast> {
       other_lots_stay(before.get(kind) else [], kind, yard, all, forecast)
     }
 
+    if forecast.is_unsure { _ = unsure_kinds.add(order.kind) }
     all.push(forecast)
   }
 
@@ -71,7 +83,13 @@ pub fn forecasts(yard: Yard, today: Date) -> List<Forecast> {
 }
 
 // Dates one order from the lots of its kind, and takes its wood out of them.
-fn serve(edit lots: List<Lot>, name: Str, order: Order, today: Date) -> Forecast {
+fn serve(
+  edit lots: List<Lot>,
+  name: Str,
+  order: Order,
+  today: Date,
+  follows_gap: Bool,
+) -> Forecast {
   proved require lots.all_distinct(lot => lot.batch.name)
   claim result.name == name and result.order == order
   claim is_drawn_from(old lots, result)
@@ -82,7 +100,8 @@ fn serve(edit lots: List<Lot>, name: Str, order: Order, today: Date) -> Forecast
   start = max(today.day_number(), (order.wanted_on else today).day_number())
   reservation = reserve(edit lots, order, start)
   date = reservation.day.map(day => Date.from_day_number(day))
-  Forecast { name, order, date, draws: draws_of(lots, reservation.amounts), gaps }
+  is_unsure = follows_gap or not gaps.is_empty()
+  Forecast { name, order, date, draws: draws_of(lots, reservation.amounts), gaps, is_unsure }
 }
 
 fn draws_of(lots: [Lot], amounts: [Amount]) -> List<Draw> {
@@ -186,12 +205,14 @@ pub fn report(yard: Yard, today: Date) -> Report {
 }
 
 fn Forecast.earliest_text(self) -> Text {
+  mark = if @is_unsure { " unsure" } else { "" }
   if @date is some(date) {
-    return if @order.wanted_on is some(wanted) and wanted < date { "{date} late" } else { "{date}" }
+    late = if @order.wanted_on is some(wanted) and wanted < date { " late" } else { "" }
+    return "{date}{late}{mark}"
   }
 
   if not @gaps.is_empty() { return "unknown" }
-  "short by {@order.measure.figure(@order.due - @draws.sum(draw => draw.amount))}"
+  "short by {@order.measure.figure(@order.due - @draws.sum(draw => draw.amount))}{mark}"
 }
 
 fn Forecast.sources_text(self) -> Text {

@@ -243,9 +243,9 @@ test "an order isn't dated from a batch that lacks a figure" with scenarios {
       stdout: """
         Open orders on 2026-07-01
 
-        Order  Wood            To deliver   Wanted  Earliest    From
-        Mari   alder 30cm any  1.000 loose          unknown     A1 not counted
-        Jaan   birch 25cm dry  1.000 solid          2026-08-01  B4 1.000, B3 not counted
+        Order  Wood            To deliver   Wanted  Earliest           From
+        Mari   alder 30cm any  1.000 loose          unknown            A1 not counted
+        Jaan   birch 25cm dry  1.000 solid          2026-08-01 unsure  B4 1.000, B3 not counted
 
         """,
       stderr: """

@@ -300,6 +300,10 @@ test "the random books have every sort of entry and forecast" {
       if promise.uncounted.size > 0 { _ = seen.add("not counted") }
       if promise.draws.size > 1 { _ = seen.add("several batches") }
     }
+
+    for one in forecast.forecasts(Book.parse(books.text).yard_on(books.last_day), books.last_day) {
+      if one.is_unsure and one.gaps.is_empty() { _ = seen.add("unsure after another") }
+    }
   }
 
   expected = """
@@ -308,6 +312,7 @@ test "the random books have every sort of entry and forecast" {
     split some into some, split some, split all into some, split all, split into some
     move some into some, move some, move all into some, move all, move into some
     deliver the rest, deliver some, backdated, waits, short, not counted, several batches
+    unsure after another
     """
   expect seen.keys().sorted().join(", ")
     == expected.replace("\n", ", ").split_text(", ").list().sorted().join(", ")

@@ -149,11 +149,16 @@ pub fn orders(yard: PlainYard, date: Date) -> Printout {
     out.row(["Order", "Wood", "To deliver", "Wanted", "Earliest", "From"])
   }
 
-  for promise in promises { out.order(yard, promise) }
+  for at, promise in promises {
+    wood = yard.orders[promise.name].wood
+    alike = promises[..at + 1].filter(one => yard.orders[one.name].wood == wood)
+    out.order(yard, promise, is_unsure: alike.any(one => not one.uncounted.is_empty()))
+  }
+
   out
 }
 
-fn Printout.order(edit self, yard: PlainYard, promise: Promise) {
+fn Printout.order(edit self, yard: PlainYard, promise: Promise, is_unsure: Bool) {
   order = yard.orders[promise.name]
   earliest = match (promise.date, order.wanted_on) {
     (some(date), some(wanted)) if date > wanted => "{date} late"
@@ -175,7 +180,7 @@ fn Printout.order(edit self, yard: PlainYard, promise: Promise) {
     "{order.wood.text()} {if order.is_dry { "dry" } else { "any" }}",
     order.form.quantity(order.due),
     order.wanted_on.map(date => "{date}") else "",
-    earliest,
+    if is_unsure and earliest != "unknown" { "{earliest} unsure" } else { earliest },
     from.join(", "),
   ])
 }
