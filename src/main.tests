@@ -166,6 +166,26 @@ test "a refused entry leaves the book as it was" with scenarios {
   })
 }
 
+test "the sides of a pile aren't added as solid volume" with scenarios {
+  with_book(two_batches, () => {
+    expect run_command("yard add 2026-10-02 buy L2 birch 6x2x3 solid") == CommandResult {
+      exit_code: 1,
+      stderr: "firewood: not added: sides don't give solid volume, since a pile has air in it. "
+        + "Write: buy LOGS SPECIES AMOUNT solid\n",
+    }
+
+    expect read_file("yard") == two_batches
+  })
+}
+
+test "sides that a book gives as solid volume are a mistake on that line" with scenarios {
+  with_book(two_batches + "2026-09-20 measure L1 2x1x2 solid\n", () => {
+    result = run_command("yard stock --on 2026-10-01")
+    expect result.exit_code == 1 and result.stdout == ""
+    expect result.stderr.starts_with("firewood: yard, line 6: sides don't give solid volume")
+  })
+}
+
 test "a book that isn't UTF-8 is left as it was" with scenarios {
   latin1 = concat(["2026-03-01 buy L1 m", [0xe4], "nd 5 solid\n"])
   scenarios.run(main, autostart: false, files: [("yard", latin1[..])], () => {
