@@ -4,6 +4,7 @@ import time { Date }
 import ./adding
 import ./book { Book }
 import ./dice { Dice }
+import ./entries
 import ./forecast
 import ./ledger { Difference, Pile }
 import ./losses
@@ -14,6 +15,7 @@ import ./plain {
 import ./printout { Printout, rows_of }
 import ./report { Report }
 import ./stock
+import ./words { Mistake }
 import ./yard { Yard }
 
 const first_day = Date { year: 2027, month: 8, day: 1 }  // 29 February is half a year away.
@@ -253,6 +255,28 @@ test "a missing figure that's entered as advised isn't asked for again" (seed: u
     text = "{books.text}{Dated { date, step: dice.step(books.yard, date) }.line()}\n"
     refusal = refusal_of(text) else continue
     if as_advised(text, refusal) is some(mended) { expect refusal_of(mended) != refusal }
+  }
+}
+
+// Each amount of each entry is written as the sides of one or two piles of just that size.
+test "sides stand for any amount, unless it's solid volume" (seed: u32) {
+  set_time_limit(120s)
+  var dice = Dice(seed)
+  for entry in random_books(edit dice).entries {
+    line = entry.line()
+    parts = line.words().map(word => Text(word))
+    for at in 2..parts.size - 1 {
+      form = Form.from_name(parts[at + 1]) else continue
+      if not parts[at].bytes.all(byte => byte.is_digit() or byte == '.') { continue }
+
+      var with_sides = copy parts
+      with_sides[at] = dice.pick(["{parts[at]}x2x0.5", "1x{parts[at]}x0,5+0.5x1x{parts[at]}"])
+      if form == :solid {
+        expect entries.parse(with_sides.join(" ")) fails Mistake { .. }
+      } else {
+        expect entries.parse(with_sides.join(" ")) == entries.parse(line)
+      }
+    }
   }
 }
 
