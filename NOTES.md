@@ -6,8 +6,6 @@ SPEC.md is silent on these. Each has the answer that the program gives today.
 - **Should a date be `unsure` when an earlier order takes a batch that has no drying months?** It
   isn't, if that order is for `any` wood and takes all of the batch, since nothing is then "not counted".
   But once the months are entered, that order may take another batch, and a later one's date can move.
-- **May the sides of a pile be given as solid volume or as bags?** Yes. `6x2x3 solid` is 36 solid m³,
-  although a pile of logs that size has less wood in it. It could be refused instead.
 
 ## Rules that must always hold
 1. Restacking, bagging, splitting or measuring never gives me more wood than I had.
@@ -21,6 +19,7 @@ SPEC.md is silent on these. Each has the answer that the program gives today.
    unless it's a figure for that batch by name.
 9. A date or a shortfall that isn't marked `unsure` stays as it is when I enter a factor that was
    missing.
+10. The sides of a pile are never taken as solid volume.
 
 ## Other rules
 - Entries count in date order, and those of one day as they were written. But a factor or drying time

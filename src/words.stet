@@ -92,8 +92,12 @@ pub fn Words.factor(edit self, measure: Measure) -> Factor {
 // Reads an amount and its measure. The amount may be zero.
 pub fn Words.reading(edit self) -> Quantity {
   wanted = "an amount such as 12.5 or 6x2x0.5, of at most a billion and with up to 3 decimals"
-  amount = @next(wanted, word => read_amount(word))
+  (amount, has_sides) = @next(wanted, word => (try read_amount(word), is_sides(word)))
   measure = @measure()
+  if measure is :solid and has_sides {
+    fail mistake("sides don't give solid volume, since a pile has air in it")
+  }
+
   if measure is :bags(_) and amount % 1 != 0 { fail mistake("bags are counted whole") }
   Quantity { amount, measure }
 }
@@ -119,9 +123,11 @@ fn read_number<D: Decimal>(word: Str) -> D? {
   D.read(word.replace(",", "."))
 }
 
+fn is_sides(word: Str) -> Bool { word.contains("x") }
+
 // Reads a number, or the metres of stacks, as in 6x2x0.5+4x1.8x0.5, rounded down to a litre.
 fn read_amount(word: Str) -> Entered? {
-  if not word.contains("x") { return Entered.of(try read_number<Amount>(word)) }
+  if not is_sides(word) { return Entered.of(try read_number<Amount>(word)) }
 
   var cubic_millimetres = 0
   for stack in word.split('+') {
