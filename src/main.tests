@@ -186,6 +186,37 @@ test "sides that a book gives as solid volume are a mistake on that line" with s
   })
 }
 
+test "an entry whose first # touches a word isn't added" with scenarios {
+  (entry, shown) =
+    each(("cancel 'Mari#2'", "Mari#2"), ("lose B1 1 stacked because load '#4' fell", "#4"))
+  with_book(five_orders, () => {
+    expect run_command("yard add 2026-10-02 {entry}") == CommandResult {
+      exit_code: 1,
+      stderr: "firewood: not added: found a # in '{shown}', "
+        + "but a comment begins with a # that stands alone\n",
+    }
+
+    expect read_file("yard") == five_orders
+  })
+}
+
+test "a # that stands alone begins a comment, and in the book any # does" with scenarios {
+  with_book(five_orders + "2026-10-01 cancel Mari#2\n", () => {
+    expect run_command("yard add '2026-10-02 cancel Kool # paid, invoice #12'")
+      == CommandResult { stdout: "Added line 14: 2026-10-02 cancel Kool # paid, invoice #12\n" }
+    orders = run_command("yard orders --on 2026-10-02").stdout
+    expect orders.contains("Jaan") and not orders.contains("Mari") and not orders.contains("Kool")
+  })
+}
+
+test "a -- is part of an entry, unless it comes first" with scenarios {
+  entry = "2026-10-02 lose B1 1 stacked because rot -- bottom row"
+  with_book(two_batches, () => {
+    expect run_command("yard add {each("", "-- ")}{entry}").exit_code == 0
+    expect read_file("yard") == "{two_batches}{entry}\n"
+  })
+}
+
 test "a book that isn't UTF-8 is left as it was" with scenarios {
   latin1 = concat(["2026-03-01 buy L1 m", [0xe4], "nd 5 solid\n"])
   scenarios.run(main, autostart: false, files: [("yard", latin1[..])], () => {
