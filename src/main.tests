@@ -2,6 +2,8 @@
 import server/scenarios {
   CommandResult, check_all_or_nothing, check_concurrent, read_file, read_file_bytes, run_command,
 }
+import shlex
+import unicode
 
 const spring = """
   2026-03-01 factor birch 50cm stacked 0.7
@@ -214,6 +216,37 @@ test "a -- is part of an entry, unless it comes first" with scenarios {
   with_book(two_batches, () => {
     expect run_command("yard add {each("", "-- ")}{entry}").exit_code == 0
     expect read_file("yard") == "{two_batches}{entry}\n"
+  })
+}
+
+// What the words of a reason are put together from.
+table Typed | text: Str {
+  word      | "mäda"
+  number    | "4"
+  hash      | "#"
+  dashes    | " -- "
+  space     | " "
+  no_break  | "\u{a0}"
+}
+
+test "add acts on all that's typed before a lone #, or refuses it" (
+  pieces: List<Typed>,
+  is_quoted: Bool,
+) with scenarios {
+  reason = "rot" + pieces.map(piece => piece.text).join("")
+  entry = "2026-10-02 lose B1 1 stacked because {reason}".words().list()
+  words = unicode.words(reason)
+  meant = words[..words.find("#") else words.size]
+  with_book(two_batches, () => {
+    arguments = if is_quoted { shlex.join([entry.join(" ")]) } else { shlex.join(entry) }
+    result = run_command("yard add {arguments}")
+    if meant.any(word => word.has('#')) {
+      expect result.exit_code == 1 and read_file("yard") == two_batches
+    } else {
+      expect result.exit_code == 0 and read_file("yard") == "{two_batches}{entry.join(" ")}\n"
+      loss = run_command("yard losses --on 2026-10-02").stdout.lines()[3]
+      expect unicode.words(loss.cut_text("0.700").1 else "") == meant
+    }
   })
 }
 
