@@ -26,6 +26,8 @@ SPEC.md is silent on these. Each has the answer that the program gives today.
   that a species and length lacked counts from the start of its day.
 - A missing figure is asked for with the day on which its batch was split.
 - A `#` begins a comment in `add` too, even inside a name or a reason.
+- A `--` is a word of the entry that's given to `add`, unless it comes first. Before it, a word such as
+  `-x` or `--help` is an option, and nothing is added.
 - A comma is always a decimal comma, so `1,000` is one.
 - A report leaves out entries dated after its day, and says so if that day wasn't given by `--on`.
 - Winter months count as drying months. A batch is dry a number of calendar months after the day it

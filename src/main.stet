@@ -20,10 +20,15 @@ import ./yard { Yard }
 data Options { book: cli.File, command: Command }
 
 type Command =
-  | add(entry: List<Text>)  // check an entry and add it to the book. With none, list their forms
-  | stock(StockOptions)     // print what's in the yard
-  | losses(DayOption)       // print every loss, and which are unexplained
-  | orders(DayOption)       // print the earliest delivery date for each open order
+  | add(AddOptions)      // check an entry and add it to the book. With none, list their forms
+  | stock(StockOptions)  // print what's in the yard
+  | losses(DayOption)    // print every loss, and which are unexplained
+  | orders(DayOption)    // print the earliest delivery date for each open order
+
+data AddOptions { entry: List<Word> }
+
+// A `--` needs a case of its own, or it would only end the options and be lost from the entry.
+type Word = plain(Text) | dashes
 
 data StockOptions {
   measure: Measure = :solid,  // solid, stacked, loose or a bag size such as bag40
@@ -35,12 +40,20 @@ data DayOption {
 }
 
 Options is cli.Cli { book as "BOOK", command as "COMMAND" }
+Word is cli.Cli { plain as "ENTRY", dashes as "--" }
+AddOptions is cli.Cli {}
 StockOptions is cli.Cli { measure as "--in MEASURE", on as "--on DATE" }
 DayOption is cli.Cli { on as "--on DATE" }
 
 const refused: u8 = 1
 const cannot_run: u8 = 2
 const incomplete: u8 = 3
+
+// A `--` that comes before the entry is no part of it.
+fn AddOptions.words(self) -> List<Text> {
+  typed = if @entry is [:dashes, ..] { @entry[1..] } else { @entry[..] }
+  typed.map(word => if word is :plain(text) { text } else { "--" })
+}
 
 fn today() -> Date { zone.local(system.time_zone()).to_local(Clock.now()).date }
 
@@ -86,7 +99,8 @@ fn run(path: Path, command: Command) -> u8 {
   claim if command is :add(_) { io.update.calls.size <= 1 } else { io.update never called }
 
   match command {
-    :add(words) => {
+    :add(options) => {
+      words = options.words()
       if words.is_empty() { print_forms() } else { add_entry(path, words.join(" ")) }
       0
     }
