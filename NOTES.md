@@ -20,12 +20,14 @@ SPEC.md is silent on these. Each has the answer that the program gives today.
 9. A date or a shortfall that isn't marked `unsure` stays as it is when I enter a factor that was
    missing.
 10. The sides of a pile are never taken as solid volume.
+11. `add` acts on all that I typed before a `#` that stands alone, or refuses the entry and leaves my
+    book as it was.
 
 ## Other rules
 - Entries count in date order, and those of one day as they were written. But a factor or drying time
   that a species and length lacked counts from the start of its day.
 - A missing figure is asked for with the day on which its batch was split.
-- A `#` begins a comment in `add` too, even inside a name or a reason.
+- Any Unicode white space, such as a no-break space, lets a `#` stand alone in `add`.
 - A `--` is a word of the entry that's given to `add`, unless it comes first. Before it, a word such as
   `-x` or `--help` is an option, and nothing is added.
 - A comma is always a decimal comma, so `1,000` is one.

@@ -1,5 +1,6 @@
 // Adds an entry to the text of a book, if the whole book still holds with it.
 import time { Date }
+import unicode
 import ./book { Book, Effect }
 import ./measures { solid_text }
 
@@ -25,6 +26,13 @@ pub fn add(text: Str, line: Str) -> Added {
 
   if line.chars.any(char => char.is_unsafe_to_print()) {
     fail NotAdded { message: "an entry has to be one line of plain text" }
+  }
+
+  // The book takes any # to begin a comment, so one in a name or a reason would cut the entry
+  // short.
+  if unicode.words(line).first_where(word => word.has('#')) is some(word) and word != "#" {
+    message = "found a # in '{word}', but a comment begins with a # that stands alone"
+    fail NotAdded { message }
   }
 
   var longer = Text(text)
