@@ -250,6 +250,26 @@ test "add acts on all that's typed before a lone #, or refuses it" (
   })
 }
 
+test "a batch with bags filled takes its own bag factor again, but no other" with scenarios {
+  bagged = two_batches + """
+    2026-09-01 factor B1 bag40 0.025 #by hand
+    2026-09-02 move B1 stacked into 2x3x4 bag40
+
+    """
+  with_book(bagged, () => {
+    expect run_command("yard add 2026-10-02 factor B1 bag40 0.025 '#' weighed again, pallet '#3'")
+      == CommandResult {
+        stdout: "Added line 8: 2026-10-02 factor B1 bag40 0.025 # weighed again, pallet #3\n",
+      }
+
+    expect run_command("yard add 2026-10-02 factor B1 bag40 0,0250").exit_code == 0
+    expect run_command("yard add 2026-10-02 factor B1 bag40 0.0251") == CommandResult {
+      exit_code: 1,
+      stderr: "firewood: not added: B1 has such bags filled, and a new factor would change their count\n",
+    }
+  })
+}
+
 test "a book that isn't UTF-8 is left as it was" with scenarios {
   latin1 = concat(["2026-03-01 buy L1 m", [0xe4], "nd 5 solid\n"])
   scenarios.run(main, autostart: false, files: [("yard", latin1[..])], () => {
