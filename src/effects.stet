@@ -2,7 +2,7 @@
 // them is ever run. They read the factors from the batch itself. With `apply` they share only a
 // few getters, such as `Ledger.held` and `Batch.is_dry`, which other claims pin down.
 import time { Date }
-import ./batches { Figures, Kind, is_set }
+import ./batches { Figure, Figures, Kind, is_set }
 import ./entries { Action, Delivery, Entry, Portion, Source, Split, Target }
 import ./ledger { Difference, Occasion, Pile }
 import ./measures { Amount, Factor, Measure, Solid }
@@ -59,6 +59,15 @@ pub spec fn are_batches_kept(before: Yard, after: Yard, action: Action) -> Bool 
         else => identical(now, batch)
       }
   }
+}
+
+// A batch can have any figure by which its bags, as they're counted now, still hold the same wood.
+pub spec fn is_settable(yard: Yard, name: Text, figure: Figure) -> Bool {
+  batch = yard.batches.by_name.get(name) else return false
+  if yard.logs.has(name) { return false }
+  :factor(:bags(litres), factor) = figure else return true
+  wood = yard.ledger.held(Pile { name, measure: :bags(litres) })
+  wood.units * factor.units == wood.units * (batch.figures.factors.get(:bags(litres)) else 0).units
 }
 
 spec fn standard(yard: Yard, kind: Kind) -> Figures {

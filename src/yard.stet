@@ -37,6 +37,11 @@ pub fn Yard.apply(edit self, entry: Entry) {
   claim if succeeds { effects.are_standards_kept(old self, self, entry.action) }
   claim if succeeds { effects.are_orders_kept(old self, self, entry.action) }
 
+  // A batch's own figure is refused just if it would put other wood in a bag that's been filled.
+  claim if entry.action is :figure(:batch(name), figure) {
+    succeeds == effects.is_settable(old self, name, figure)
+  }
+
   // A delivery or a measurement that's in order isn't refused.
   claim if entry.action is :measure(name, found, _) {
     succeeds == (effects.own_factor(old self, Pile { name, measure: found.measure }) is not none)
