@@ -44,7 +44,8 @@ SPEC.md is silent on these. Each has the answer that the program gives today.
 - Bags are whole, and each is filled from one batch. Wood that fills no bag stays where it was.
 - Amounts are shown rounded down, so a batch is listed with 0.000 until its last fraction of a litre
   is measured away or written off.
-- A batch's own bag factor can't change while it has such bags filled.
+- A batch's own bag factor can't change while it has such bags filled. The figure that it has can be
+  entered again.
 - A factor can't put more solid wood in a measure than there's room for, such as 1.43 in a stacked m³.
 - Orders are served as they were placed. Each takes the wettest wood that will do, and of wood that's
   already dry, the oldest. It may count on any of a batch's wood, however that's kept today.

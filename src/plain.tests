@@ -99,7 +99,8 @@ fn PlainYard.apply(edit self, step: Step, date: Date) {
       }
     }
     :own_factor(name, form, factor) => {
-      need(@batches.has(name) and not (form.is_bag() and @held(name, form) > 0))
+      need(@batches.has(name))
+      if form.is_bag() and @held(name, form) > 0 { need(@factor(name, form) == factor) }
       @batches[name].factors[form] = factor
     }
     :own_drying(name, months) => {

@@ -109,8 +109,9 @@ fn Yard.set_figure(edit self, subject: Subject, figure: Figure) {
   match subject {
     :kind(kind) => @batches.set_standard(kind, figure)
     :batch(name) => {
-      _ = @batch(name)
-      if figure is :factor(:bags(litres), _)
+      batch = @batch(name)
+      if figure is :factor(:bags(litres), factor)
+          and batch.factor(:bags(litres)) != factor
           and @ledger.held(Pile { name, measure: :bags(litres) }) > 0 {
         fail mistake("{name} has such bags filled, and a new factor would change their count")
       }
