@@ -506,3 +506,13 @@ test "a season with every form of entry" with scenarios {
       .ends_with("22.500 loose  2026-11-01  2026-11-01  B1 20.250, B2 2.250\n")
   })
 }
+
+test "a bad TZ stops an entry only if it has no date" with scenarios {
+  with_book(two_batches, () => {
+    expect run_command("TZ=Bad/Zone yard add 2026-10-03 buy L9 birch 1 solid")
+      == CommandResult { stdout: "Added line 6: 2026-10-03 buy L9 birch 1 solid\n" }
+    undated = run_command("TZ=Bad/Zone yard add buy L10 birch 1 solid")
+    expect undated.exit_code == 2 and undated.stderr.starts_with("firewood: TZ is Bad/Zone")
+    expect read_file("yard") == two_batches + "2026-10-03 buy L9 birch 1 solid\n"
+  })
+}
