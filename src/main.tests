@@ -516,3 +516,16 @@ test "a bad TZ stops an entry only if it has no date" with scenarios {
     expect read_file("yard") == two_batches + "2026-10-03 buy L9 birch 1 solid\n"
   })
 }
+
+test "a command that names its day does the same whatever TZ is" with scenarios {
+  setting = each("TZ=Bad/Zone", "TZ=:", "TZ=25", "TZ=AAA-14", "TZ=BBB+12")
+  entries = season.lines()[1..] + ["2026-09-30 cancel Nobody"]
+  commands = entries.map(entry => "add {shlex.join([entry])}")
+    + ["stock", "losses", "orders"].map(name => "{name} --on 2026-10-01")
+  with_book("", () => {
+    for command in commands {
+      (usual, other) = (run_command("usual {command}"), run_command("{setting} other {command}"))
+      expect other == usual and read_file("other") == read_file("usual")
+    }
+  })
+}
