@@ -31,6 +31,7 @@ SPEC.md is silent on these. Each has the answer that the program gives today.
 - A `--` is a word of the entry that's given to `add`, unless it comes first. Before it, a word such as
   `-x` or `--help` is an option, and nothing is added.
 - A comma is always a decimal comma, so `1,000` is one.
+- Only a command that names no day needs the time zone, so a bad TZ stops no other.
 - A report leaves out entries dated after its day, and says so if that day wasn't given by `--on`.
 - Winter months count as drying months. A batch is dry a number of calendar months after the day it
   was split. For wood split in autumn, the owner can give that batch more months.

@@ -9,10 +9,11 @@ pub data NotAdded { message: Text }
 // The book's new text, and what to tell the owner.
 pub data Added { book: Text, receipt: Text }
 
-// An entry that doesn't begin with a date is for today.
-pub fn dated(entry: Str, today: Date) -> Text {
+// An entry that doesn't begin with a date is for today. Only then is `today` called, since it can
+// fail.
+pub fn dated<E>(entry: Str, today: fn() -> Date fails E) -> Text {
   line = entry.trim()
-  if line.get(0) is some(first) and first.is_digit() { line } else { "{today} {line}" }
+  if line.get(0) is some(first) and first.is_digit() { line } else { "{today()} {line}" }
 }
 
 pub fn add(text: Str, line: Str) -> Added {

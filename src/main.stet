@@ -75,7 +75,7 @@ fn print_report(path: Path, on: Date?, make: fn(Yard, Date) -> Report) -> u8 {
 }
 
 fn add_entry(path: Path, entry: Str) {
-  line = adding.dated(entry, today())
+  line = adding.dated(entry, today)
   var receipt = ""
   io.update(path, saved => {
     text = (saved else []).utf8() else fail io.error(path, :not_utf8)

@@ -228,7 +228,7 @@ test "a date or a shortfall that isn't unsure stays as missing factors are enter
 fn as_advised(text: Str, message: Str) -> Text? {
   advice = try message.cut_text("Enter: ").1
   entry = advice.replace("FACTOR", "0.03").replace("N months", "6 months")
-  "{text}{adding.dated(entry, end_of_time)}\n"
+  "{text}{adding.dated(entry, () => end_of_time)}\n"
 }
 
 fn refusal_of(text: Str) -> Text? {
