@@ -6,7 +6,8 @@ import ./batches { Batch, Kind }
 import ./measures { Amount }
 import ./orders { Order }
 import ./promises {
-  drawn, first_day, has_right_wood, is_dry_in_time, is_earliest, left, share, supply,
+  are_gaps_found, drawn, first_day, has_gap, has_right_wood, is_dry_in_time, is_earliest,
+  is_uncounted, left, share, supply,
 }
 import ./report { Report }
 import ./schedule { Lot, last_day, reserve, usable }
@@ -44,11 +45,21 @@ pub fn forecasts(yard: Yard, today: Date) -> List<Forecast> {
   // Each gets the first day on which the wood that the earlier ones left can fill it.
   claim every at, forecast in result { is_earliest(yard, result[..at], forecast, today) }
 
+  // It has a gap just if some of that wood lacks a figure that it needs, and it's unsure just if it
+  // or an earlier order of its kind has one.
+  claim every at, forecast in result { are_gaps_found(yard, result[..at], forecast) }
+  claim every at, forecast in result {
+    forecast.is_unsure
+      == (not forecast.gaps.is_empty() or has_gap(result[..at], forecast.order.kind))
+  }
+
   var lots_by_kind = lots_to_draw_on(yard, today), all = List<Forecast>()
   var unsure_kinds = Set<Kind>()
   for name, order in yard.orders {
     // Each kind's lots are its batches, with the wood that the orders so far have left.
     invariant every kind: Kind { are_lots(lots_by_kind.get(kind) else [], kind, yard, all) }
+
+    invariant every kind: Kind { unsure_kinds.has(kind) == has_gap(all, kind) }
 
     // The orders that are done and those that remain are all the open ones.
     invariant all.map(forecast => forecast.name)
@@ -62,6 +73,7 @@ pub fn forecasts(yard: Yard, today: Date) -> List<Forecast> {
       serve(edit lots_by_kind.get_or_insert(order.kind, []), name, order, today, follows_gap)
     proof wood_is_right(before.get(order.kind) else [], yard, all, forecast)
     proof date_is_right(before.get(order.kind) else [], yard, all, forecast, today)
+    proof gaps_are_right(before.get(order.kind) else [], yard, all, forecast)
     proof lots_follow(before.get(order.kind) else [], lots_by_kind[order.kind], yard, all, forecast)
     prove every kind: Kind {
       if kind != order.kind {
@@ -95,6 +107,8 @@ fn serve(
   claim is_drawn_from(old lots, result)
   claim is_taken_out(old lots, lots, result)
   claim is_earliest_for(old lots, result, today)
+  claim are_gaps_of(old lots, result)
+  claim result.is_unsure == (follows_gap or not result.gaps.is_empty())
 
   gaps = lots.filter_map(lot => gap(lot, order))
   start = max(today.day_number(), (order.wanted_on else today).day_number())
@@ -173,6 +187,8 @@ fn days_to_dry(batch: Batch, today: Date) -> Int {
 }
 
 fn gap(lot: Lot, order: Order) -> Gap? {
+  claim (result is not none) == is_uncounted(lot.batch, lot.free, order)
+
   batch = lot.batch
   if lot.free == 0 { return none }
   if batch.factor(order.measure) is none {

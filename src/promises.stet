@@ -1,7 +1,7 @@
 // What the forecasts have to keep to, in terms of the yard itself. `forecasts` is proved against
 // these rules, and none of them is ever run.
 import time { Date }
-import ./batches { Batch }
+import ./batches { Batch, Kind }
 import ./forecast { Draw, Forecast }
 import ./measures { Amount, Solid }
 import ./orders { Order }
@@ -45,6 +45,24 @@ pub spec fn supply(yard: Yard, earlier: [Forecast], order: Order, day: Int) -> A
   yard.batches.by_name.values().sum(batch => {
     if batch.kind == order.kind { usable(batch, left(yard, earlier, batch), order, day) } else { 0 }
   })
+}
+
+// The batch has wood left, but lacks a figure that the order needs.
+pub spec fn is_uncounted(batch: Batch, free: Solid, order: Order) -> Bool {
+  free > 0
+    and (batch.factor(order.measure) is none
+      or (order.needs_dry and batch.figures.drying_months is none))
+}
+
+pub spec fn are_gaps_found(yard: Yard, earlier: [Forecast], forecast: Forecast) -> Bool {
+  forecast.gaps.is_empty() == every _, batch in yard.batches.by_name {
+    batch.kind != forecast.order.kind
+      or not is_uncounted(batch, left(yard, earlier, batch), forecast.order)
+  }
+}
+
+pub spec fn has_gap(forecasts: [Forecast], kind: Kind) -> Bool {
+  any forecast in forecasts { forecast.order.kind == kind and not forecast.gaps.is_empty() }
 }
 
 // An order isn't dated before today, or before it's wanted.

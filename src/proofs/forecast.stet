@@ -68,6 +68,11 @@ spec fn is_earliest_for(lots: [Lot], forecast: Forecast, today: Date) -> Bool {
   }
 }
 
+spec fn are_gaps_of(lots: [Lot], forecast: Forecast) -> Bool {
+  forecast.gaps.is_empty()
+    == every lot in lots { not is_uncounted(lot.batch, lot.free, forecast.order) }
+}
+
 proof fn lots_start(unsorted: [Lot], sorted: [Lot], kind: Kind, yard: Yard) {
   require are_all_lots(unsorted, yard), is_permutation(sorted, unsorted)
   claim are_lots(sorted.filter(lot => lot.batch.kind == kind), kind, yard, [])
@@ -108,6 +113,29 @@ proof fn none_is_overdrawn(lots: [Lot], yard: Yard, all: [Forecast], batch: Batc
     prove in_stock(yard).count_of(batch) > 0
     prove any lot in lots { identical(lot.batch, batch) }
   }
+}
+
+proof fn gaps_are_right(lots: [Lot], yard: Yard, earlier: [Forecast], next: Forecast) {
+  require are_lots(lots, next.order.kind, yard, earlier), are_gaps_of(lots, next)
+  claim are_gaps_found(yard, earlier, next)
+
+  prove every _, batch in yard.batches.by_name {
+    if batch.kind == next.order.kind and yard.ledger.stock(batch.name) > 0 {
+      any lot in lots { identical(lot.batch, batch) }
+    }
+  } by {
+    has_lot(lots, next.order.kind, yard, earlier, batch)
+  }
+}
+
+proof fn has_lot(lots: [Lot], kind: Kind, yard: Yard, earlier: [Forecast], batch: Batch) {
+  require are_lots(lots, kind, yard, earlier)
+  require yard.batches.by_name.get(batch.name) is some(own) and identical(own, batch)
+  claim if batch.kind == kind and yard.ledger.stock(batch.name) > 0 {
+    any lot in lots { identical(lot.batch, batch) }
+  }
+
+  if yard.ledger.stock(batch.name) > 0 { prove in_stock(yard).count_of(batch) > 0 }
 }
 
 // The lots leave out no wood that the order could use.
