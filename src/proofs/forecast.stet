@@ -109,10 +109,7 @@ proof fn none_is_overdrawn(lots: [Lot], yard: Yard, all: [Forecast], batch: Batc
   require yard.batches.by_name.get(batch.name) is some(own) and identical(own, batch)
   claim left(yard, all, batch) >= 0
 
-  if yard.ledger.stock(batch.name) > 0 {
-    prove in_stock(yard).count_of(batch) > 0
-    prove any lot in lots { identical(lot.batch, batch) }
-  }
+  has_lot(lots, batch.kind, yard, all, batch)
 }
 
 proof fn gaps_are_right(lots: [Lot], yard: Yard, earlier: [Forecast], next: Forecast) {
