@@ -3,16 +3,16 @@
 ## Open questions
 SPEC.md is silent on these. Each has the answer that the program gives today.
 
-- **Should a date be `unsure` when an earlier order takes a batch that has no drying months?** It
-  isn't, if that order is for `any` wood and takes all of the batch, since nothing is then "not counted".
-  But once the months are entered, that order may take another batch, and a later one's date can move.
+- **Should `plan` allow for a row of work that's split in several goes?** It doesn't: a row counts as
+  one batch. But a splitting takes one lot of logs and makes one batch, and a bag is filled from one
+  batch. So a row that's split from two lots, and has nothing to spare, can be a bag or a litre short.
 
 ## Rules that must always hold
 1. Restacking, bagging, splitting or measuring never gives me more wood than I had.
 2. All that I bought is in the yard, was delivered, or has its own line among the losses.
 3. An order for dry wood only gets wood that's dry by the day of delivery.
 4. The same wood is never promised to two orders.
-5. An order's date is the first day on which the wood that earlier orders left can fill it.
+5. An order's date in `orders` is the first day on which the wood that earlier orders left can fill it.
 6. A batch is converted by its own factors. If one is missing I'm told, and no other is borrowed.
 7. A refused entry leaves my book as it was, and an interrupted one is in it whole or not at all.
 8. An entry that isn't backdated changes no earlier loss, and no figure that a batch already has,
@@ -22,11 +22,16 @@ SPEC.md is silent on these. Each has the answer that the program gives today.
 10. The sides of a pile are never taken as solid volume.
 11. `add` acts on all that I typed before a `#` that stands alone, or refuses the entry and leaves my
     book as it was.
+12. If I split each row of the plan's work by its day, and lose no more than I said, every order with a
+    Ready day can be delivered in full on that day, once restacked, from the wood that the plan gives it.
+13. The plan counts no wood and no log twice, and borrows no figure.
+14. `plan` never changes my book.
 
 ## Other rules
 - Entries count in date order, and those of one day as they were written. But a factor or drying time
   that a species and length lacked counts from the start of its day.
-- A missing figure is asked for with the day on which its batch was split.
+- A missing figure is asked for with the day on which its batch was split, or in `plan` with the
+  report's day.
 - Any Unicode white space, such as a no-break space, lets a `#` stand alone in `add`.
 - A `--` is a word of the entry that's given to `add`, unless it comes first. Before it, a word such as
   `-x` or `--help` is an option, and nothing is added.
@@ -48,13 +53,19 @@ SPEC.md is silent on these. Each has the answer that the program gives today.
 - A batch's own bag factor can't change while it has such bags filled. The figure that it has can be
   entered again.
 - A factor can't put more solid wood in a measure than there's room for, such as 1.43 in a stacked m³.
-- Orders are served as they were placed. Each takes the wettest wood that will do, and of wood that's
-  already dry, the oldest. It may count on any of a batch's wood, however that's kept today.
-- An order that can't be filled holds all the wood that it could use, so a later order can't get a date
-  from that wood, and the shortfalls add up to what has to be split.
-- An order is marked late if its earliest date is after the day that it's wanted.
-- A batch that lacks a figure isn't counted for an order that needs it. If the other batches can't
-  fill the order, its date is "unknown".
+- `orders` serves them as they were placed. There and in `plan`, each takes the wettest wood that will
+  do, and of wood that's already dry, the oldest. It may count on any of a batch's wood, however that's
+  kept today.
+- In `orders`, one that can't be filled holds all the wood that it could use, so a later order can't get
+  a date from that wood, and the shortfalls add up to what has to be split.
+- An order is marked late if its earliest date, or its Ready day, is after the day that it's wanted.
+- In `orders`, a batch that lacks a figure isn't counted for an order that needs it. If the other
+  batches can't fill the order, its date is "unknown".
+- Missing drying months may move a date in `orders` that isn't marked `unsure`. An order for `any` wood
+  may take all of a batch that has none, and take another batch once they're entered.
+- `plan` shows a species' logs rounded down to a litre, and so what to buy is rounded up to one.
+- No "Split by" is after 9899-12-31, the last day on which the book takes a splitting. On a later day,
+  `plan` exits with 2 if there's an open order.
 - A stock total that would need a missing factor isn't printed. A batch with no drying months isn't dry.
 - Wood can be kept stacked or loose before its batch has that factor, if no amount is given for it.
   "Kept as" then shows the measure alone, and `stock` asks for the factor.
