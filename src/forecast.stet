@@ -111,14 +111,13 @@ fn serve(
   claim result.is_unsure == (follows_gap or not result.gaps.is_empty())
 
   gaps = lots.filter_map(lot => gap(lot, order))
-  start = max(today.day_number(), (order.wanted_on else today).day_number())
-  reservation = reserve(edit lots, order, start)
+  reservation = reserve(edit lots, order, order.start(today))
   date = reservation.day.map(day => Date.from_day_number(day))
   is_unsure = follows_gap or not gaps.is_empty()
   Forecast { name, order, date, draws: draws_of(lots, reservation.amounts), gaps, is_unsure }
 }
 
-fn draws_of(lots: [Lot], amounts: [Amount]) -> List<Draw> {
+pub fn draws_of(lots: [Lot], amounts: [Amount]) -> List<Draw> {
   proved require amounts.size == lots.size, every amount in amounts { amount >= 0 }
   proved require lots.all_distinct(lot => lot.batch.name)
   claim every at, lot in lots { drawn(result, lot.batch.name) == amounts[at] }
@@ -141,7 +140,7 @@ fn draws_of(lots: [Lot], amounts: [Amount]) -> List<Draw> {
   draws
 }
 
-fn lots_to_draw_on(yard: Yard, today: Date) -> Map<Kind, List<Lot>> {
+pub fn lots_to_draw_on(yard: Yard, today: Date) -> Map<Kind, List<Lot>> {
   claim every kind: Kind { are_lots(result.get(kind) else [], kind, yard, []) }
 
   var lots = lots_in_stock(yard)

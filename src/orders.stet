@@ -1,5 +1,5 @@
 // A customer's order, and which wood may fill it.
-import time { Date }
+import time { Date, DayNumber }
 import ./batches { Batch, Kind }
 import ./measures { Entered, Measure }
 
@@ -11,6 +11,11 @@ pub data Order {
   needs_dry: Bool,
   // The customer doesn't want it before this day.
   wanted_on: Date?,
+}
+
+// The first day on which it could be delivered, if there were wood for it.
+pub fn Order.start(self, today: Date) -> DayNumber {
+  max(today.day_number(), (@wanted_on else today).day_number())
 }
 
 pub type Objection = other_kind | not_dry

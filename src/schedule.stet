@@ -129,11 +129,19 @@ pub fn reserve(edit lots: List<Lot>, order: Order, start: DayNumber) -> Reservat
   claim every at, lot in old lots { wood_for(lot.batch, result.amounts[at], order) <= lot.free }
 
   reservation = plan(lots, order, start)
-  for at, edit lot in lots {
-    lot.free -= wood_for(lot.batch, reservation.amounts[at], order)
-  }
-
+  take_out(edit lots, reservation.amounts, order)
   reservation
+}
+
+// Takes as much of an order as the lots can fill on this day, and returns what each gives.
+pub fn reserve_on(edit lots: List<Lot>, order: Order, day: DayNumber) -> List<Amount> {
+  amounts = draw(lots.map(lot => offer(lot, order, day)), order.due, day)
+  take_out(edit lots, amounts, order)
+  amounts
+}
+
+fn take_out(edit lots: List<Lot>, amounts: [Amount], order: Order) {
+  for at, edit lot in lots { lot.free -= wood_for(lot.batch, amounts[at], order) }
 }
 
 // A batch that has no factor for the order is never drawn on.
