@@ -203,16 +203,10 @@ pub fn report(yard: Yard, today: Date) -> Report {
   out.say("Open orders on {today}")
   var rows: List<List<Text>> = [["Order", "Wood", "To deliver", "Wanted", "Earliest", "From"]]
   for forecast in forecasts(yard, today) {
-    order = forecast.order
     out.gaps.extend(forecast.gaps.map(each => each.message))
-    rows.push([
-      forecast.name,
-      "{order.kind} {if order.needs_dry { "dry" } else { "any" }}",
-      "{order.measure.figure(order.due)} {order.measure}",
-      order.wanted_on.map(date => "{date}") else "",
-      forecast.earliest_text(),
-      forecast.sources_text(),
-    ])
+    rows.push(
+      forecast.order.cells(forecast.name) + [forecast.earliest_text(), forecast.sources_text()]
+    )
   }
 
   if rows.size == 1 { out.say("There are no open orders.") } else { out.tabulate(rows, []) }
@@ -221,11 +215,7 @@ pub fn report(yard: Yard, today: Date) -> Report {
 
 fn Forecast.earliest_text(self) -> Text {
   mark = if @is_unsure { " unsure" } else { "" }
-  if @date is some(date) {
-    late = if @order.wanted_on is some(wanted) and wanted < date { " late" } else { "" }
-    return "{date}{late}{mark}"
-  }
-
+  if @date is some(date) { return "{@order.date_text(date)}{mark}" }
   if not @gaps.is_empty() { return "unknown" }
   "short by {@order.measure.figure(@order.due - @draws.sum(draw => draw.amount))}{mark}"
 }

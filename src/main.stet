@@ -12,6 +12,7 @@ import ./entries { Verb }
 import ./forecast
 import ./losses
 import ./measures { Measure }
+import ./planning { TooLate }
 import ./report { Report }
 import ./stock
 import ./yard { Yard }
@@ -24,6 +25,7 @@ type Command =
   | stock(StockOptions)  // print what's in the yard
   | losses(DayOption)    // print every loss, and which are unexplained
   | orders(DayOption)    // print the earliest delivery date for each open order
+  | plan(DayOption)      // print what to split, by when, and what to buy
 
 data AddOptions { entry: List<Word> }
 
@@ -59,7 +61,7 @@ fn today() -> Date { zone.local(system.time_zone()).to_local(Clock.now()).date }
 
 fn warn(message: Str) { io.print_error("firewood: {message}") }
 
-fn print_report(path: Path, on: Date?, make: fn(Yard, Date) -> Report) -> u8 {
+fn print_report<E>(path: Path, on: Date?, make: fn(Yard, Date) -> Report fails E) -> u8 {
   date = on else today()
   book = Book.parse(io.read_text(path))
   report = make(book.yard_on(date), date)
@@ -109,6 +111,7 @@ fn run(path: Path, command: Command) -> u8 {
     :losses(options) =>
       print_report(path, options.on, (yard, date) => losses.report(yard.ledger, date))
     :orders(options) => print_report(path, options.on, forecast.report)
+    :plan(options) => print_report(path, options.on, planning.report)
   }
 }
 
@@ -118,6 +121,7 @@ fn main() -> u8 {
     (code, message) = match failure {
       BadLine(bad) => (refused, "{options.book.text()}, line {bad.line}: {bad.message}")
       NotAdded(e) => (refused, "not added: {e.message}")
+      TooLate(_) => (cannot_run, "there's no plan, since wood has to be split before the year 9900")
       io.Error(e) => (cannot_run, "{e}")
       zone.UnknownZone(e) => (cannot_run, "{e}")
     }

@@ -25,3 +25,18 @@ pub fn Order.objection(self, batch: Batch, date: Date) -> Objection? {
   if batch.kind != @kind { return :other_kind }
   if @needs_dry and not batch.is_dry(date) { :not_dry } else { none }
 }
+
+// The columns Order, Wood, To deliver and Wanted of a report.
+pub fn Order.cells(self, name: Str) -> List<Text> {
+  [
+    name,
+    "{@kind} {if @needs_dry { "dry" } else { "any" }}",
+    "{@measure.figure(@due)} {@measure}",
+    @wanted_on.map(date => "{date}") else "",
+  ]
+}
+
+// Writes a day of delivery, and marks it if it's after the day that the order is wanted.
+pub fn Order.date_text(self, date: Date) -> Text {
+  if @wanted_on is some(wanted) and wanted < date { "{date} late" } else { "{date}" }
+}
