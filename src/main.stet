@@ -15,6 +15,7 @@ import ./measures { Measure }
 import ./planning { TooLate }
 import ./report { Report }
 import ./stock
+import ./work { Loss }
 import ./yard { Yard }
 
 // Follows firewood from logs to stacks, loose loads and bags. BOOK is a text file of entries.
@@ -25,7 +26,7 @@ type Command =
   | stock(StockOptions)  // print what's in the yard
   | losses(DayOption)    // print every loss, and which are unexplained
   | orders(DayOption)    // print the earliest delivery date for each open order
-  | plan(DayOption)      // print what to split, by when, and what to buy
+  | plan(PlanOptions)    // print what to split, by when, and what to buy
 
 data AddOptions { entry: List<Word> }
 
@@ -37,6 +38,11 @@ data StockOptions {
   on: Date?,                  // the day to report on, if not today
 }
 
+data PlanOptions {
+  on: Date?,       // the day to report on, if not today
+  loss: Loss = 0,  // how much of the logs is lost in splitting, from 0 to 99
+}
+
 data DayOption {
   on: Date?,  // the day to report on, if not today
 }
@@ -45,6 +51,7 @@ Options is cli.Cli { book as "BOOK", command as "COMMAND" }
 Word is cli.Cli { plain as "ENTRY", dashes as "--" }
 AddOptions is cli.Cli {}
 StockOptions is cli.Cli { measure as "--in MEASURE", on as "--on DATE" }
+PlanOptions is cli.Cli { on as "--on DATE", loss as "--loss PERCENT" }
 DayOption is cli.Cli { on as "--on DATE" }
 
 const refused: u8 = 1
@@ -111,7 +118,8 @@ fn run(path: Path, command: Command) -> u8 {
     :losses(options) =>
       print_report(path, options.on, (yard, date) => losses.report(yard.ledger, date))
     :orders(options) => print_report(path, options.on, forecast.report)
-    :plan(options) => print_report(path, options.on, planning.report)
+    :plan(options) =>
+      print_report(path, options.on, (yard, date) => planning.report(yard, date, options.loss))
   }
 }
 

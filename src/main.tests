@@ -567,6 +567,9 @@ test "the plan keeps dry wood for an order that can't wait for new wood" with sc
         Hotel  birch 50cm dry  100.000 loose  2027-10-01  2027-10-01  2027-04-01  B2 35.000, B1 33.000, new wood 32.000
         Mari   birch 50cm dry  2.000 loose                2026-10-01              B1 2.000
 
+        Split by    Wood        Solid m³
+        2027-04-01  birch 50cm    12.800
+
         """,
     }
 
@@ -600,7 +603,81 @@ test "the plan gives each order its Ready day, and the day to split by" with sce
         Peep    birch 50cm dry  3.000 solid    2027-08-28  2027-08-28       2027-02-28  new wood 3.000
         Jaan    birch 50cm any  4.000 stacked  2026-09-30  2026-10-01 late  2026-10-01  new wood 4.000
 
+        Split by    Wood        Solid m³
+        2026-10-01  birch 50cm    26.800
+        2027-02-28  birch 50cm     7.000
+        2027-05-10  birch 50cm     3.500
+
         """,
+    }
+  })
+}
+
+const four_orders = three_kinds + """
+  2026-06-02 factor B2 bag40 0.024
+  2026-09-18 order Sauna alder 50cm 12 stacked dry for 2027-08-01
+  2026-09-19 order Shop birch 50cm 1300 bag40 dry for 2027-09-01
+  2026-09-20 order Cafe birch 30cm 50 loose dry for 2027-07-01
+  2026-09-21 order Hotel birch 50cm 20 stacked dry for 2027-11-01
+  2026-09-22 order Gone birch 50cm 9 loose dry
+  2026-09-23 cancel Gone
+  2026-09-24 deliver Shop 100 bag40 from B1 stacked
+  2026-10-02 buy L2 alder 30 solid
+
+  """
+
+test "the plan has a row of work for each day, species and length" with scenarios {
+  with_book(four_orders, () => {
+    expect run_command("yard plan --on 2026-10-01") == CommandResult {
+      stdout: """
+        Splitting plan on 2026-10-01
+
+        Order  Wood            To deliver      Wanted      Ready       Split by    From
+        Sauna  alder 50cm dry  12.000 stacked  2027-08-01  2027-08-01  2027-03-01  new wood 12.000
+        Shop   birch 50cm dry  1200 bag40      2027-09-01  2027-09-01  2027-03-01  B2 583, B1 460, new wood 157
+        Cafe   birch 30cm dry  50.000 loose    2027-07-01  2027-07-01  2027-03-01  new wood 50.000
+        Hotel  birch 50cm dry  20.000 stacked  2027-11-01  2027-11-01  2027-05-01  B2 0.011, new wood 19.989
+
+        Split by    Wood        Solid m³
+        2027-03-01  alder 50cm     8.200
+        2027-03-01  birch 50cm     4.000
+        2027-03-01  birch 30cm    22.500
+        2027-05-01  birch 50cm    14.000
+
+        """,
+    }
+  })
+}
+
+test "a loss adds to the logs to split, and changes no order's wood" with scenarios {
+  with_book(four_orders, () => {
+    expect run_command("yard plan --on 2026-10-01 --loss 5") == CommandResult {
+      stdout: """
+        Splitting plan on 2026-10-01
+
+        Order  Wood            To deliver      Wanted      Ready       Split by    From
+        Sauna  alder 50cm dry  12.000 stacked  2027-08-01  2027-08-01  2027-03-01  new wood 12.000
+        Shop   birch 50cm dry  1200 bag40      2027-09-01  2027-09-01  2027-03-01  B2 583, B1 460, new wood 157
+        Cafe   birch 30cm dry  50.000 loose    2027-07-01  2027-07-01  2027-03-01  new wood 50.000
+        Hotel  birch 50cm dry  20.000 stacked  2027-11-01  2027-11-01  2027-05-01  B2 0.011, new wood 19.989
+
+        Split by    Wood        Solid m³
+        2027-03-01  alder 50cm     8.600
+        2027-03-01  birch 50cm     4.200
+        2027-03-01  birch 30cm    23.700
+        2027-05-01  birch 50cm    14.800
+
+        """,
+    }
+  })
+}
+
+test "the loss is a whole number from 0 to 99" with scenarios {
+  with_book(hotel_first, () => {
+    expect run_command("yard plan --on 2026-10-01 --loss 99").stdout.contains("50cm  1280.000\n")
+    for loss in ["100", "-1", "2.5", "2,5", "5%", "0x5", "''", ""] {
+      result = run_command("yard plan --on 2026-10-01 --loss {loss}")
+      expect result.exit_code == 2 and result.stdout == "" and result.stderr.contains("--loss")
     }
   })
 }
@@ -624,6 +701,10 @@ test "a missing figure leaves every order of its kind out of the plan" with scen
         Shop   birch 30cm dry  100 bag40                  unknown
         Hotel  birch 50cm dry  75.000 loose   2027-10-01  2027-10-01  2027-04-01  B2 35.000, B1 35.000, new wood 5.000
         Sauna  alder 50cm any  5.000 stacked              2026-10-01  2026-10-01  new wood 5.000
+
+        Split by    Wood        Solid m³
+        2026-10-01  alder 50cm     3.400
+        2027-04-01  birch 50cm     2.000
 
         """,
       stderr: "firewood: birch 30cm has no bag40 factor by this date. "

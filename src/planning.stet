@@ -4,12 +4,13 @@ import ./batches { SplitDate }
 import ./new_wood { missing_figures }
 import ./report { Report }
 import ./sharing { Allotment, Request, allotments, requests }
+import ./work { Loss, Work, logs_text, work_for }
 import ./yard { Yard }
 
 // There are open orders, but the book takes no splitting on the report's day.
 pub data TooLate {}
 
-pub fn report(yard: Yard, date: Date) -> Report {
+pub fn report(yard: Yard, date: Date, loss: Loss) -> Report {
   var out = Report {}
   out.say("Splitting plan on {date}")
   if yard.orders.all((_, order) => order.due == 0) {
@@ -23,7 +24,12 @@ pub fn report(yard: Yard, date: Date) -> Report {
     out.gaps.extend(missing_figures(request.fresh, request.order))
   }
 
-  add_orders(edit out, open, allotments(yard, today))
+  served = allotments(yard, today)
+  add_orders(edit out, open, served)
+
+  kinds = open.map(request => request.order.kind)
+  rows = work_for(served.filter_map(one => one.new_wood), kinds, loss)
+  add_work(edit out, rows)
   out
 }
 
@@ -48,4 +54,10 @@ fn allotment_cells(allotment: Allotment) -> List<Text> {
   if allotment.new_wood is some(new) { sources.push("new wood {order.measure.figure(new.amount)}") }
   split_by = allotment.new_wood.map(new => "{new.split_by}") else ""
   [order.date_text(allotment.ready), split_by, sources.join(", ")]
+}
+
+fn add_work(edit out: Report, work: [Work]) {
+  var rows: List<List<Text>> = [["Split by", "Wood", "Solid m³"]]
+  for row in work { rows.push(["{row.day}", "{row.kind}", logs_text(row.logs)]) }
+  if rows.size > 1 { out.tabulate(rows, [:left, :left, :right]) }
 }
