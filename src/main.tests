@@ -570,6 +570,9 @@ test "the plan keeps dry wood for an order that can't wait for new wood" with sc
         Split by    Wood        Solid m³
         2027-04-01  birch 50cm    12.800
 
+        Species  To split    Logs  To buy  Buy by
+        birch      12.800  32.000   0.000
+
         """,
     }
 
@@ -608,6 +611,9 @@ test "the plan gives each order its Ready day, and the day to split by" with sce
         2027-02-28  birch 50cm     7.000
         2027-05-10  birch 50cm     3.500
 
+        Species  To split    Logs  To buy  Buy by
+        birch      37.300  32.000   5.300  2027-02-28
+
         """,
     }
   })
@@ -644,6 +650,10 @@ test "the plan has a row of work for each day, species and length" with scenario
         2027-03-01  birch 30cm    22.500
         2027-05-01  birch 50cm    14.000
 
+        Species  To split    Logs  To buy  Buy by
+        alder       8.200   0.000   8.200  2027-03-01
+        birch      40.500  32.000   8.500  2027-05-01
+
         """,
     }
   })
@@ -667,6 +677,10 @@ test "a loss adds to the logs to split, and changes no order's wood" with scenar
         2027-03-01  birch 30cm    23.700
         2027-05-01  birch 50cm    14.800
 
+        Species  To split    Logs  To buy  Buy by
+        alder       8.600   0.000   8.600  2027-03-01
+        birch      42.700  32.000  10.700  2027-05-01
+
         """,
     }
   })
@@ -679,6 +693,47 @@ test "the loss is a whole number from 0 to 99" with scenarios {
       result = run_command("yard plan --on 2026-10-01 --loss {loss}")
       expect result.exit_code == 2 and result.stdout == "" and result.stderr.contains("--loss")
     }
+  })
+}
+
+test "there's nothing to split if the batches fill every order" with scenarios {
+  orders = """
+    2026-09-20 order Mari birch 50cm 40 loose dry for 2026-11-01
+    2026-09-21 order Ants birch 50cm 5 stacked any
+    2026-09-22 order Liis birch 50cm 10 loose dry for 2027-08-31
+    """
+  with_book(autumn + orders, () => {
+    expect run_command("yard plan --on 2026-10-01") == CommandResult {
+      stdout: """
+        Splitting plan on 2026-10-01
+
+        Order  Wood            To deliver     Wanted      Ready            Split by  From
+        Mari   birch 50cm dry  40.000 loose   2026-11-01  2026-12-01 late            B2 35.000, B1 5.000
+        Ants   birch 50cm any  5.000 stacked              2026-10-01                 B1 5.000
+        Liis   birch 50cm dry  10.000 loose   2027-08-31  2027-08-31                 B1 10.000
+
+        There's nothing to split.
+
+        """,
+    }
+  })
+}
+
+test "logs that just cover the work are enough, and less than a litre short isn't" with scenarios {
+  book = """
+    2026-09-01 factor ash 50cm loose 0.4001
+    2026-09-01 buy L1 ash 1.001 solid
+    2026-09-01 buy L2 ash 2 solid
+    2026-09-02 split L1 solid into A1 50cm 0.001 loose
+    2026-09-02 split L2 solid into A2 50cm 0.001 loose
+    2026-09-03 order Mari ash 30cm 3 solid any
+    2026-10-02 split L2 solid into A3 50cm 0.001 loose
+    """
+  with_book(book, () => {
+    expect run_command("yard plan --on 2026-10-01").stdout
+      .ends_with("ash         3.000  3.000   0.000\n")
+    expect run_command("yard plan --on 2026-10-02").stdout
+      .ends_with("ash         3.000  2.999   0.001  2026-10-02\n")
   })
 }
 
@@ -705,6 +760,10 @@ test "a missing figure leaves every order of its kind out of the plan" with scen
         Split by    Wood        Solid m³
         2026-10-01  alder 50cm     3.400
         2027-04-01  birch 50cm     2.000
+
+        Species  To split    Logs   To buy  Buy by
+        birch     unknown  32.000  unknown
+        alder       3.400   5.000    0.000
 
         """,
       stderr: "firewood: birch 30cm has no bag40 factor by this date. "

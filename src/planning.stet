@@ -1,9 +1,10 @@
 // The report of what to split, by when, and what to buy.
 import time { Date }
 import ./batches { SplitDate }
+import ./buying { Balance, balances }
 import ./new_wood { missing_figures }
 import ./report { Report }
-import ./sharing { Allotment, Request, allotments, requests }
+import ./sharing { Allotment, Request, allotments, requests, unknown_kinds }
 import ./work { Loss, Work, logs_text, work_for }
 import ./yard { Yard }
 
@@ -30,6 +31,7 @@ pub fn report(yard: Yard, date: Date, loss: Loss) -> Report {
   kinds = open.map(request => request.order.kind)
   rows = work_for(served.filter_map(one => one.new_wood), kinds, loss)
   add_work(edit out, rows)
+  add_balances(edit out, balances(yard, rows, kinds, unknown_kinds(open)))
   out
 }
 
@@ -60,4 +62,23 @@ fn add_work(edit out: Report, work: [Work]) {
   var rows: List<List<Text>> = [["Split by", "Wood", "Solid m³"]]
   for row in work { rows.push(["{row.day}", "{row.kind}", logs_text(row.logs)]) }
   if rows.size > 1 { out.tabulate(rows, [:left, :left, :right]) }
+}
+
+fn add_balances(edit out: Report, lines: [Balance]) {
+  var rows: List<List<Text>> = [["Species", "To split", "Logs", "To buy", "Buy by"]]
+  for line in lines {
+    rows.push([
+      line.species,
+      line.purchase.map(known => logs_text(known.to_split)) else "unknown",
+      logs_text(line.logs),
+      line.purchase.map(known => logs_text(known.to_buy)) else "unknown",
+      line.purchase?.buy_by.map(day => "{day}") else "",
+    ])
+  }
+
+  if lines.is_empty() {
+    out.say("There's nothing to split.")
+  } else {
+    out.tabulate(rows, [:left, :right, :right, :right, :left])
+  }
 }
