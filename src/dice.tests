@@ -30,7 +30,7 @@ fn Dice.length(edit self) -> Int {
   if @one_in(6) { 30 } else { 50 }
 }
 
-fn Dice.wood(edit self) -> Wood { Wood { species: @species(), length: @length() } }
+pub fn Dice.wood(edit self) -> Wood { Wood { species: @species(), length: @length() } }
 
 pub fn Dice.packing(edit self) -> Form {
   @pick([Form.stacked, :stacked, :loose, :loose, :bag40, :bag500])
@@ -117,7 +117,7 @@ fn Dice.split(edit self, yard: PlainYard) -> Step {
   :split(logs, @fresh("B", yard.batches.size), wood.length, change)
 }
 
-fn Dice.order(edit self, date: Date) -> PlainOrder {
+pub fn Dice.order(edit self, date: Date) -> PlainOrder {
   form = @form()
   due = @amount(@pick([5_000_000, 50_000_000]), @factor(form), form)
   wanted_on: Date? = if @one_in(2) { @day(date, 200) } else { none }

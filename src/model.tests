@@ -12,6 +12,8 @@ import ./measures { Measure }
 import ./plain {
   Change, Dated, Form, PlainLoss, PlainYard, Promise, Refused, Step, Wood, end_of_time, replay,
 }
+import ./plain_plan
+import ./planning
 import ./printout { Printout, rows_of }
 import ./report { Report }
 import ./stock
@@ -181,6 +183,7 @@ test "a report names every missing factor that would change it" (seed: u32) {
   var dice = Dice(seed)
   books = random_books(edit dice)
   books.expect_told(forecast.report)
+  books.expect_told((yard, date) => planning.report(yard, date, 0))
   books.expect_told((yard, date) => losses.report(yard.ledger, date))
   for form in Form.all {
     books.expect_told((yard, date) => stock.report(yard, date, measure_of(form)))
@@ -238,7 +241,9 @@ fn refusal_of(text: Str) -> Text? {
 
 fn warnings_of(text: Str, date: Date) -> Set<Text> {
   yard = Book.parse(text).yard_on(date)
-  stock.report(yard, date, :bags(40)).gaps.union(forecast.report(yard, date).gaps)
+  stock.report(yard, date, :bags(40)).gaps
+    .union(forecast.report(yard, date).gaps)
+    .union(planning.report(yard, date, 0).gaps)
 }
 
 test "a missing figure that's entered as advised isn't asked for again" (seed: u32) {
@@ -340,4 +345,58 @@ test "the random books have every sort of entry and forecast" {
     """
   expect seen.keys().sorted().join(", ")
     == expected.replace("\n", ", ").split_text(", ").list().sorted().join(", ")
+}
+
+// A random book with more figures and orders at its end, so that its plan has much to share out.
+fn busy_books(edit dice: Dice) -> Books {
+  var books = random_books(edit dice)
+  today = books.last_day
+  for at in 0..10 {
+    form = dice.packing()
+    expect books.enter(today, :factor(dice.wood(), form, dice.factor(form)))
+    expect books.enter(today, :drying(dice.wood(), dice.pick([0, 1, 2, 6, 6, 12])))
+    expect books.enter(today, :order("P{at}", dice.order(dice.day(today, 200))))
+  }
+
+  books
+}
+
+fn Books.plan(self, date: Date, loss: Int) -> Report {
+  planning.report(Book.parse(@text).yard_on(date), date, loss)
+}
+
+test "the plan agrees with a plain model" (seed: u32) {
+  set_time_limit(120s)
+  var dice = Dice(seed)
+  books = busy_books(edit dice)
+  for days in [-100, 0, 200] {
+    (date, loss) = (dice.day(books.last_day, days), dice.pick([0, 0, 7, 50, 99]))
+    expect_report(books.plan(date, loss), plain_plan.plan(replay(books.entries, date), date, loss))
+  }
+}
+
+// The plan's tests would still pass if nearly every order were unknown.
+test "the busy books have every sort of plan" {
+  set_time_limit(120s)
+  var seen = Set<Text>()
+  for seed in 0..20 {
+    var dice = Dice(u32(seed))
+    books = busy_books(edit dice)
+    for row in rows_of(books.plan(books.last_day, 0).text) {
+      last = row[row.size - 1]
+      if books.yard.orders.has(row[0]) {
+        _ = seen.add(match (books.yard.batches.has(last.cut(' ').0), last.contains("new wood")) {
+          (true, true) => "batches and new wood"
+          (true, false) => "batches"
+          (false, true) => "new wood"
+          (false, false) => last
+        })
+      } else if row[0] is "birch" | "alder" {
+        _ = seen.add(if row.size == 5 { "buy" } else { "{last} to buy" })
+      }
+    }
+  }
+
+  expect seen.keys().sorted().join(", ")
+    == "0.000 to buy, batches, batches and new wood, buy, new wood, unknown, unknown to buy"
 }

@@ -259,7 +259,7 @@ pub fn PlainYard.promises(self, today: Date) -> List<Promise> {
 }
 
 // The wettest wood goes first, and of dry wood the oldest.
-fn PlainYard.turns(self, today: Date) -> List<Text> {
+pub fn PlainYard.turns(self, today: Date) -> List<Text> {
   @batches.keys().sorted_by(name => {
     batch = @batches[name]
     (-max(batch.dry_on() else end_of_time, today).day_number(), batch.split_on)
@@ -267,7 +267,7 @@ fn PlainYard.turns(self, today: Date) -> List<Text> {
 }
 
 // Returns what the order would take on a day.
-fn PlainYard.draws(
+pub fn PlainYard.draws(
   self,
   order: PlainOrder,
   free: Map<Text, Int>,

@@ -19,7 +19,7 @@ fn tidy(cell: Str) -> Text {
   (if is_piles { parts.sorted() } else { parts }).join(", ")
 }
 
-fn Printout.row(edit self, cells: [Text]) {
+pub fn Printout.row(edit self, cells: [Text]) {
   @rows.push(cells.filter(cell => not cell.is_empty()).map(cell => tidy(cell)))
 }
 
