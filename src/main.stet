@@ -40,7 +40,7 @@ data StockOptions {
 
 data PlanOptions {
   on: Date?,       // the day to report on, if not today
-  loss: Loss = 0,  // how much of the logs is lost in splitting, from 0 to 99
+  loss: Loss = 0,  // how much of the logs is lost in splitting
 }
 
 data DayOption {

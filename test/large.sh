@@ -32,3 +32,8 @@ grep -q '^all .* 86248.250$' out
 # That's enough for 1,724 orders of 50.
 "$PROGRAM" yard.txt orders --on 2026-12-31 > out
 test "$(grep -c 'short by' out)" = 276
+
+# The batches dry before today's wood would, so only those 276 need new wood: 13,751.75 loose m³.
+"$PROGRAM" yard.txt plan --on 2026-12-31 > out
+test "$(grep -c 'new wood' out)" = 276
+grep -q '^birch  *5500\.700  *0\.000  *5500\.700  2026-12-31$' out

@@ -33,3 +33,13 @@ code=0
 "$PROGRAM" yard.txt add 9900-01-01 buy More birch 1000000000 solid 2> err || code=$?
 test "$code" = 1
 grep -q 'the purchases add up to more than can be counted' err
+
+# A thousand orders as large as can be need far more logs than a book can count.
+awk 'BEGIN {
+  for (i = 0; i < 1000; i++) {
+    print "9899-12-31 order O" i, "birch 50cm 1000000000 bag100000 any for 9999-12-31"
+  }
+}' >> yard.txt
+"$PROGRAM" yard.txt plan --on 9899-12-31 --loss 99 > out
+grep -q '^O999 .* 9999-12-31  *9899-12-31  new wood 1000000000$' out
+grep -q '^birch  *9917800010000000\.000  0\.000  9917800010000000\.000  9899-12-31$' out
