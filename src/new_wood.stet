@@ -6,6 +6,29 @@ import ./yard { Yard, missing_drying, missing_factor }
 
 const last_split_day: SplitDate = Date { year: 9899, month: 12, day: 31 }
 
+// Whether wood with these figures that's split on one day may fill the order on another.
+pub spec fn will_do(figures: Figures, order: Order, split_on: SplitDate, date: Date) -> Bool {
+  batch = Batch { name: "", kind: order.kind, split_on, figures }
+  split_on <= date and (not order.needs_dry or batch.is_dry(date))
+}
+
+// It's the first day on which the order is wanted and wood that's split today will do.
+pub spec fn is_ready_day(figures: Figures, order: Order, today: SplitDate, ready: Date) -> Bool {
+  every day: Date {
+    (day >= ready) == (will_do(figures, order, today, day) and day >= (order.wanted_on else day))
+  }
+}
+
+// Wood that's split on that day or before it will do on the Ready day, and no later wood will.
+pub spec fn is_last_day(figures: Figures, order: Order, ready: Date, last: SplitDate) -> Bool {
+  every day: SplitDate { (day <= last) == will_do(figures, order, day, ready) }
+}
+
+pub spec fn lacks_figure(figures: Figures, order: Order) -> Bool {
+  (order.measure is not :solid and not figures.factors.has(order.measure))
+    or (order.needs_dry and figures.drying_months is none)
+}
+
 // The batch that splitting this kind of wood today would make. It's named after its kind.
 pub fn split_today(yard: Yard, kind: Kind, today: SplitDate) -> Batch {
   figures = yard.batches.standards.get(kind) else Figures {}
@@ -14,6 +37,8 @@ pub fn split_today(yard: Yard, kind: Kind, today: SplitDate) -> Batch {
 
 // Returns a warning for each figure that the order needs and this new wood lacks.
 pub fn missing_figures(fresh: Batch, order: Order) -> List<Text> {
+  claim result.is_empty() == not lacks_figure(fresh.figures, order)
+
   var warnings = List<Text>()
   if fresh.factor(order.measure) is none { warnings.push(missing_factor(fresh, order.measure)) }
   if order.needs_dry and fresh.dry_on() is none { warnings.push(missing_drying(fresh)) }
@@ -23,6 +48,8 @@ pub fn missing_figures(fresh: Batch, order: Order) -> List<Text> {
 // Returns the first day, from today or the day that it's wanted, on which wood that's split today
 // will do for the order.
 pub fn ready_on(fresh: Batch, order: Order) -> Date {
+  claim is_ready_day(fresh.figures, order, fresh.split_on, result)
+
   from: Date = if order.needs_dry {
     fresh.dry_on() else panic("an order that lacks a figure isn't planned")
   } else {
@@ -34,6 +61,11 @@ pub fn ready_on(fresh: Batch, order: Order) -> Date {
 
 // Returns the last day on which wood can be split that will do for the order by `ready_on`.
 pub fn split_by(fresh: Batch, order: Order) -> SplitDate {
+  claim is_last_day(fresh.figures, order, ready_on(fresh, order), result)
+
+  // I'm never told to split wood on a day that has passed.
+  claim result >= fresh.split_on
+
   ready = ready_on(fresh, order)
   months = if order.needs_dry { fresh.figures.drying_months else panic("it gets dry") } else { 0 }
   back = ready.plus_months(-months) else panic("that's no earlier than today's month")

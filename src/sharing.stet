@@ -66,6 +66,8 @@ fn early_date(lots: [Lot], request: Request) -> Date? {
 
 // Gives an order all that it can have of the lots on its Ready day, and new wood for the rest.
 fn allot(edit lots: List<Lot>, request: Request, ready: Date) -> Allotment {
+  proved require lots.all_distinct(lot => lot.batch.name)
+
   amounts = reserve_on(edit lots, request.order, ready.day_number())
   rest = request.order.due - amounts.sum()
   new_wood: NewWood? = if rest > 0 { new_wood_for(request, rest) } else { none }
