@@ -135,6 +135,15 @@ pub fn reserve(edit lots: List<Lot>, order: Order, start: DayNumber) -> Reservat
 
 // Takes as much of an order as the lots can fill on this day, and returns what each gives.
 pub fn reserve_on(edit lots: List<Lot>, order: Order, day: DayNumber) -> List<Amount> {
+  claim result.size == lots.size == (old lots).size
+  claim result.sum()
+    == min(order.due, (old lots).sum(lot => usable(lot.batch, lot.free, order, day)))
+  claim every at, lot in old lots { 0 <= result[at] <= usable(lot.batch, lot.free, order, day) }
+  claim every at, lot in lots {
+    identical(lot.batch, (old lots)[at].batch)
+      and lot.free == (old lots)[at].free - wood_for(lot.batch, result[at], order)
+  }
+
   amounts = draw(lots.map(lot => offer(lot, order, day)), order.due, day)
   take_out(edit lots, amounts, order)
   amounts

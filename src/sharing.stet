@@ -1,10 +1,21 @@
 // Shares the batches out among the open orders for `plan`, and makes up the rest with new wood.
+part proofs/sharing
+
 import time { Date }
 import ./batches { Batch, Kind, SplitDate }
-import ./forecast { Draw, draws_of, lots_to_draw_on }
+import ./forecast {
+  Draw, are_lots, date_is_right, draws_of, is_drawn_from, is_taken_out, lots_follow,
+  lots_to_draw_on, none_is_overdrawn, other_lots_stay, supply_is_whole, supply_of, wood_is_right,
+}
 import ./measures { Amount, Solid, to_solid }
-import ./new_wood { missing_figures, ready_on, split_by, split_today }
+import ./new_wood {
+  is_ready_day, lacks_figure, will_do, missing_figures, ready_on, split_by, split_today,
+}
 import ./orders { Order }
+import ./plan_rules {
+  as_forecast, as_forecasts, figures_of, is_early, is_filled, is_served, is_unknown, takes_all,
+}
+import ./promises { first_day, has_right_wood, left }
 import ./schedule { Lot, reserve_on }
 import ./yard { Yard }
 
@@ -19,6 +30,8 @@ pub data Request { name: Text, order: Order, fresh: Batch }
 
 // Lists the open orders as they were placed.
 pub fn requests(yard: Yard, today: SplitDate) -> List<Request> {
+  claim are_requests(result, yard, today)
+
   yard.orders.entry_list().filter(one => one.value.due > 0).map(one => {
     Request { name: one.key, order: one.value, fresh: split_today(yard, one.value.kind, today) }
   })
@@ -26,21 +39,68 @@ pub fn requests(yard: Yard, today: SplitDate) -> List<Request> {
 
 // The kinds that lack a figure that one of their open orders needs.
 pub fn unknown_kinds(open: [Request]) -> Set<Kind> {
+  claim every kind: Kind {
+    result.has(kind) == any one in open {
+      one.order.kind == kind and lacks_figure(one.fresh.figures, one.order)
+    }
+  }
+
   lacking = open.filter(one => not missing_figures(one.fresh, one.order).is_empty())
   Set.of(lacking.map(one => one.order.kind))
 }
 
 // Serves every open order whose kind isn't unknown, and lists them as they were served.
 pub fn allotments(yard: Yard, today: SplitDate) -> List<Allotment> {
+  // Each of those orders is served once, and no other.
+  claim every one in result { yard.orders.get(one.name) == one.order }
+  claim every name, order in yard.orders {
+    result.count(one => one.name == name)
+      == if order.due > 0 and not is_unknown(yard, order.kind) { 1 } else { 0 }
+  }
+
+  // It's filled in full on its Ready day, with wood that will do by then.
+  claim every at, one in result { is_served(yard, as_forecasts(result[..at]), today, one) }
+
+  // All the orders together get no more than a batch holds.
+  claim every _, batch in yard.batches.by_name { left(yard, as_forecasts(result), batch) >= 0 }
+
   open = requests(yard, today)
   unknown = unknown_kinds(open)
   var lots_by_kind = lots_to_draw_on(yard, today), all = List<Allotment>()
 
   var waiting = List<Request>()
-  for request in open.filter(one => not unknown.has(one.order.kind)) {
+  known = open.filter(one => not unknown.has(one.order.kind))
+  proof unknown_is_right(open, unknown, yard, today)
+  prove every name, order in yard.orders {
+    known.count(one => one.name == name)
+      == if order.due > 0 and not unknown.has(order.kind) { 1 } else { 0 }
+  } by {
+    is_listed_once(open, unknown, yard, today, name)
+  }
+
+  for at, request in known {
+    invariant is_in_step(lots_by_kind, yard, all) and are_served(yard, today, all)
+    invariant every one in all { yard.orders.get(one.name) == one.order }
+    invariant every one in waiting { is_request(one, yard, today) }
+    invariant every name: Text {
+      all.count(one => one.name == name) + waiting.count(one => one.name == name)
+        == known[..at].count(one => one.name == name)
+    }
+
+    spec before = lots_by_kind
     edit lots = lots_by_kind.get_or_insert(request.order.kind, [])
     if early_date(lots, request) is some(date) {
-      all.push(allot(edit lots, request, date))
+      next = allot(edit lots, request, date)
+      proof stays_in_step(before, lots_by_kind, yard, all, next)
+      proof date_is_right(
+        before.get(request.order.kind) else [],
+        yard,
+        as_forecasts(all),
+        as_forecast(next),
+        today,
+      )
+      proof one_more(yard, today, all, next)
+      all.push(next)
     } else {
       waiting.push(request)
     }
@@ -48,9 +108,24 @@ pub fn allotments(yard: Yard, today: SplitDate) -> List<Allotment> {
 
   // The sort is stable, so those with the same day stay as they were placed.
   waiting.sort_by(one => split_by(one.fresh, one.order))
-  for request in waiting {
+  for at, request in waiting {
+    invariant is_in_step(lots_by_kind, yard, all) and are_served(yard, today, all)
+    invariant every one in all { yard.orders.get(one.name) == one.order }
+    invariant every name: Text {
+      all.count(one => one.name == name) + waiting[at..].count(one => one.name == name)
+        == known.count(one => one.name == name)
+    }
+
+    spec before = lots_by_kind
     edit lots = lots_by_kind.get_or_insert(request.order.kind, [])
-    all.push(allot(edit lots, request, ready_on(request.fresh, request.order)))
+    next = allot(edit lots, request, ready_on(request.fresh, request.order))
+    proof stays_in_step(before, lots_by_kind, yard, all, next)
+    proof one_more(yard, today, all, next)
+    all.push(next)
+  }
+
+  prove every _, batch in yard.batches.by_name { left(yard, as_forecasts(all), batch) >= 0 } by {
+    none_is_overdrawn(lots_by_kind.get(batch.kind) else [], yard, as_forecasts(all), batch)
   }
 
   all
@@ -58,6 +133,16 @@ pub fn allotments(yard: Yard, today: SplitDate) -> List<Allotment> {
 
 // Returns a dry order's date from the lots alone, if that's before wood split today would be dry.
 fn early_date(lots: [Lot], request: Request) -> Date? {
+  claim if result is some(date) {
+    request.order.needs_dry
+      and not request.fresh.is_dry(date)
+      and date.day_number() >= first_day(request.order, request.fresh.split_on)
+      and supply_of(lots, request.order, date.day_number()) >= request.order.due
+      and every day in first_day(request.order, request.fresh.split_on)..date.day_number() {
+        supply_of(lots, request.order, day) < request.order.due
+      }
+  }
+
   (order, fresh) = (request.order, request.fresh)
   if not order.needs_dry { return none }
   date = Date.from_day_number(try schedule.plan(lots, order, order.start(fresh.split_on)).day)
@@ -67,6 +152,14 @@ fn early_date(lots: [Lot], request: Request) -> Date? {
 // Gives an order all that it can have of the lots on its Ready day, and new wood for the rest.
 fn allot(edit lots: List<Lot>, request: Request, ready: Date) -> Allotment {
   proved require lots.all_distinct(lot => lot.batch.name)
+  claim result.name == request.name and result.order == request.order and result.ready == ready
+  claim is_allotted(old lots, lots, result)
+  claim if result.new_wood is none
+      or is_ready_day(request.fresh.figures, request.order, request.fresh.split_on, ready) {
+    is_filled(request.fresh.figures, request.fresh.split_on, result)
+  }
+
+  claim (result.new_wood is none) == (result.draws.sum(draw => draw.amount) == request.order.due)
 
   amounts = reserve_on(edit lots, request.order, ready.day_number())
   rest = request.order.due - amounts.sum()

@@ -19,7 +19,7 @@ spec fn are_all_lots(lots: [Lot], yard: Yard) -> Bool {
     and every lot in lots { is_lot(lot, lot.batch.kind, yard, []) }
 }
 
-spec fn are_lots(lots: [Lot], kind: Kind, yard: Yard, earlier: [Forecast]) -> Bool {
+pub spec fn are_lots(lots: [Lot], kind: Kind, yard: Yard, earlier: [Forecast]) -> Bool {
   lots.all_distinct(lot => lot.batch.name)
     and is_permutation(
       lots.map(lot => lot.batch),
@@ -33,7 +33,7 @@ spec fn are_lots(lots: [Lot], kind: Kind, yard: Yard, earlier: [Forecast]) -> Bo
     }
 }
 
-spec fn is_drawn_from(lots: [Lot], forecast: Forecast) -> Bool {
+pub spec fn is_drawn_from(lots: [Lot], forecast: Forecast) -> Bool {
   every draw in forecast.draws {
     draw.amount > 0 and any lot in lots {
       lot.batch.name == draw.batch
@@ -43,19 +43,19 @@ spec fn is_drawn_from(lots: [Lot], forecast: Forecast) -> Bool {
   }
 }
 
-spec fn is_taken_out(before: [Lot], after: [Lot], forecast: Forecast) -> Bool {
+pub spec fn is_taken_out(before: [Lot], after: [Lot], forecast: Forecast) -> Bool {
   after.size == before.size and every at, lot in before {
     identical(after[at].batch, lot.batch)
       and after[at].free == lot.free - share(forecast, lot.batch)
   }
 }
 
-spec fn supply_of(lots: [Lot], order: Order, day: Int) -> Amount {
+pub spec fn supply_of(lots: [Lot], order: Order, day: Int) -> Amount {
   lots.sum(lot => usable(lot.batch, lot.free, order, day))
 }
 
 // This is `is_earliest`, as far as `serve` can know it.
-spec fn is_earliest_for(lots: [Lot], forecast: Forecast, today: Date) -> Bool {
+pub spec fn is_earliest_for(lots: [Lot], forecast: Forecast, today: Date) -> Bool {
   (order, total) = (forecast.order, forecast.draws.sum(draw => draw.amount))
   start = first_day(order, today)
   if forecast.date is some(date) {
@@ -86,12 +86,18 @@ proof fn lots_start(unsorted: [Lot], sorted: [Lot], kind: Kind, yard: Yard) {
   )
 }
 
-proof fn wood_is_right(lots: [Lot], yard: Yard, earlier: [Forecast], forecast: Forecast) {
+pub proof fn wood_is_right(lots: [Lot], yard: Yard, earlier: [Forecast], forecast: Forecast) {
   require are_lots(lots, forecast.order.kind, yard, earlier), is_drawn_from(lots, forecast)
   claim has_right_wood(yard, forecast)
 }
 
-proof fn lots_follow(before: [Lot], after: [Lot], yard: Yard, earlier: [Forecast], next: Forecast) {
+pub proof fn lots_follow(
+  before: [Lot],
+  after: [Lot],
+  yard: Yard,
+  earlier: [Forecast],
+  next: Forecast,
+) {
   require are_lots(before, next.order.kind, yard, earlier)
   require is_drawn_from(before, next), is_taken_out(before, after, next)
   claim are_lots(after, next.order.kind, yard, earlier + [next])
@@ -99,12 +105,18 @@ proof fn lots_follow(before: [Lot], after: [Lot], yard: Yard, earlier: [Forecast
   prove identical(after.map(lot => lot.batch), before.map(lot => lot.batch))
 }
 
-proof fn other_lots_stay(lots: [Lot], kind: Kind, yard: Yard, earlier: [Forecast], next: Forecast) {
+pub proof fn other_lots_stay(
+  lots: [Lot],
+  kind: Kind,
+  yard: Yard,
+  earlier: [Forecast],
+  next: Forecast,
+) {
   require are_lots(lots, kind, yard, earlier), has_right_wood(yard, next), kind != next.order.kind
   claim are_lots(lots, kind, yard, earlier + [next])
 }
 
-proof fn none_is_overdrawn(lots: [Lot], yard: Yard, all: [Forecast], batch: Batch) {
+pub proof fn none_is_overdrawn(lots: [Lot], yard: Yard, all: [Forecast], batch: Batch) {
   require are_lots(lots, batch.kind, yard, all)
   require yard.batches.by_name.get(batch.name) is some(own) and identical(own, batch)
   claim left(yard, all, batch) >= 0
@@ -136,7 +148,7 @@ proof fn has_lot(lots: [Lot], kind: Kind, yard: Yard, earlier: [Forecast], batch
 }
 
 // The lots leave out no wood that the order could use.
-proof fn supply_is_whole(lots: [Lot], yard: Yard, earlier: [Forecast], order: Order, day: Int) {
+pub proof fn supply_is_whole(lots: [Lot], yard: Yard, earlier: [Forecast], order: Order, day: Int) {
   require are_lots(lots, order.kind, yard, earlier)
   claim supply_of(lots, order, day) == supply(yard, earlier, order, day)
 
@@ -153,7 +165,13 @@ proof fn supply_is_whole(lots: [Lot], yard: Yard, earlier: [Forecast], order: Or
     == supply(yard, earlier, order, day).units
 }
 
-proof fn date_is_right(lots: [Lot], yard: Yard, earlier: [Forecast], next: Forecast, today: Date) {
+pub proof fn date_is_right(
+  lots: [Lot],
+  yard: Yard,
+  earlier: [Forecast],
+  next: Forecast,
+  today: Date,
+) {
   require are_lots(lots, next.order.kind, yard, earlier), is_earliest_for(lots, next, today)
   claim is_earliest(yard, earlier, next, today)
 

@@ -1,0 +1,106 @@
+// Why `allotments` keeps the rules in plan_rules.stet. As in `forecasts`, the lots of each kind
+// stay just the batches of that kind, with the wood that the orders so far have left.
+part of sharing
+
+spec fn is_request(request: Request, yard: Yard, today: SplitDate) -> Bool {
+  yard.orders.get(request.name) == request.order
+    and request.order.due > 0
+    and request.fresh.split_on == today
+    and identical(request.fresh.figures, figures_of(yard, request.order.kind))
+}
+
+spec fn are_requests(open: [Request], yard: Yard, today: SplitDate) -> Bool {
+  open.map(one => one.name)
+      == yard.orders.entry_list().filter(one => one.value.due > 0).map(one => one.key)
+    and every one in open { is_request(one, yard, today) }
+}
+
+spec fn is_in_step(lots_by_kind: Map<Kind, List<Lot>>, yard: Yard, all: [Allotment]) -> Bool {
+  every kind: Kind {
+    are_lots(lots_by_kind.get(kind) else [], kind, yard, as_forecasts(all))
+  }
+}
+
+spec fn are_served(yard: Yard, today: SplitDate, all: [Allotment]) -> Bool {
+  every at, one in all { is_served(yard, as_forecasts(all[..at]), today, one) }
+}
+
+// This is what `allot` can know of the batches.
+spec fn is_allotted(before: [Lot], after: [Lot], one: Allotment) -> Bool {
+  is_drawn_from(before, as_forecast(one))
+    and is_taken_out(before, after, as_forecast(one))
+    and one.draws.sum(draw => draw.amount)
+      == min(one.order.due, supply_of(before, one.order, one.ready.day_number()))
+}
+
+proof fn stays_in_step(
+  before: Map<Kind, List<Lot>>,
+  after: Map<Kind, List<Lot>>,
+  yard: Yard,
+  all: [Allotment],
+  next: Allotment,
+) {
+  require is_in_step(before, yard, all)
+  require is_allotted(before.get(next.order.kind) else [], after.get(next.order.kind) else [], next)
+  require every kind: Kind {
+    kind == next.order.kind or identical(after.get(kind), before.get(kind))
+  }
+
+  claim is_in_step(after, yard, all + [next])
+  claim has_right_wood(yard, as_forecast(next)) and takes_all(yard, as_forecasts(all), next)
+
+  (lots, earlier, forecast) =
+    (before.get(next.order.kind) else [], as_forecasts(all), as_forecast(next))
+  prove identical(as_forecasts(all + [next]), earlier + [forecast])
+  wood_is_right(lots, yard, earlier, forecast)
+  supply_is_whole(lots, yard, earlier, next.order, next.ready.day_number())
+  lots_follow(lots, after.get(next.order.kind) else [], yard, earlier, forecast)
+  prove every kind: Kind {
+    if kind != next.order.kind {
+      are_lots(before.get(kind) else [], kind, yard, earlier + [forecast])
+    }
+  } by {
+    other_lots_stay(before.get(kind) else [], kind, yard, earlier, forecast)
+  }
+}
+
+proof fn one_more(yard: Yard, today: SplitDate, all: [Allotment], next: Allotment) {
+  require are_served(yard, today, all), is_served(yard, as_forecasts(all), today, next)
+  claim are_served(yard, today, all + [next])
+}
+
+proof fn is_listed_once(
+  open: [Request],
+  unknown: Set<Kind>,
+  yard: Yard,
+  today: SplitDate,
+  name: Text,
+) {
+  require are_requests(open, yard, today), yard.orders.has(name)
+  claim open.count(one => one.name == name) == if yard.orders[name].due > 0 { 1 } else { 0 }
+  claim open.filter(one => not unknown.has(one.order.kind)).count(one => one.name == name)
+    == if unknown.has(yard.orders[name].kind) { 0 } else { open.count(one => one.name == name) }
+
+  prove open.count(one => one.name == name) == open.map(one => one.name).count(one => one == name)
+  prove open.count(one => one.name == name)
+    == yard.orders.entry_list().count(one => one.value.due > 0 and one.key == name)
+}
+
+proof fn unknown_is_right(open: [Request], unknown: Set<Kind>, yard: Yard, today: SplitDate) {
+  require are_requests(open, yard, today)
+  require every kind: Kind {
+    unknown.has(kind) == any one in open {
+      one.order.kind == kind and lacks_figure(one.fresh.figures, one.order)
+    }
+  }
+
+  claim every kind: Kind { unknown.has(kind) == is_unknown(yard, kind) }
+
+  prove every name, order in yard.orders {
+    if order.due > 0 {
+      any one in open { one.name == name }
+    }
+  } by {
+    is_listed_once(open, unknown, yard, today, name)
+  }
+}
