@@ -101,9 +101,7 @@ fn purchase_for(work: [Work], logs: Logs) -> Purchase {
   claim is_right(result, work, logs)
 
   var to_split: Logs = 0, buy_by: Date? = none
-  for at, row in work {
-    invariant to_split == total(work[..at]) and is_first_short(buy_by, work[..at], logs)
-
+  for row in work {
     to_split += row.logs
     if buy_by is none and to_split > logs { buy_by = row.day }
   }

@@ -5,7 +5,7 @@ import time { Date }
 import ./batches { Batch, Kind, SplitDate }
 import ./forecast {
   Draw, are_lots, date_is_right, draws_of, is_drawn_from, is_taken_out, lots_follow,
-  lots_to_draw_on, none_is_overdrawn, other_lots_stay, supply_is_whole, supply_of, wood_is_right,
+  lots_to_draw_on, none_is_overdrawn, other_lots_stay, supply_is_whole, supply_of,
 }
 import ./measures { Amount, Solid, to_solid }
 import ./new_wood {

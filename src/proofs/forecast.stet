@@ -86,7 +86,7 @@ proof fn lots_start(unsorted: [Lot], sorted: [Lot], kind: Kind, yard: Yard) {
   )
 }
 
-pub proof fn wood_is_right(lots: [Lot], yard: Yard, earlier: [Forecast], forecast: Forecast) {
+proof fn wood_is_right(lots: [Lot], yard: Yard, earlier: [Forecast], forecast: Forecast) {
   require are_lots(lots, forecast.order.kind, yard, earlier), is_drawn_from(lots, forecast)
   claim has_right_wood(yard, forecast)
 }

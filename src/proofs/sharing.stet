@@ -51,8 +51,6 @@ proof fn stays_in_step(
 
   (lots, earlier, forecast) =
     (before.get(next.order.kind) else [], as_forecasts(all), as_forecast(next))
-  prove identical(as_forecasts(all + [next]), earlier + [forecast])
-  wood_is_right(lots, yard, earlier, forecast)
   supply_is_whole(lots, yard, earlier, next.order, next.ready.day_number())
   lots_follow(lots, after.get(next.order.kind) else [], yard, earlier, forecast)
   prove every kind: Kind {
@@ -82,8 +80,6 @@ proof fn is_listed_once(
     == if unknown.has(yard.orders[name].kind) { 0 } else { open.count(one => one.name == name) }
 
   prove open.count(one => one.name == name) == open.map(one => one.name).count(one => one == name)
-  prove open.count(one => one.name == name)
-    == yard.orders.entry_list().count(one => one.value.due > 0 and one.key == name)
 }
 
 proof fn unknown_is_right(open: [Request], unknown: Set<Kind>, yard: Yard, today: SplitDate) {
@@ -100,7 +96,5 @@ proof fn unknown_is_right(open: [Request], unknown: Set<Kind>, yard: Yard, today
     if order.due > 0 {
       any one in open { one.name == name }
     }
-  } by {
-    is_listed_once(open, unknown, yard, today, name)
   }
 }
