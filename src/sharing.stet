@@ -8,9 +8,7 @@ import ./forecast {
   lots_to_draw_on, none_is_overdrawn, other_lots_stay, supply_is_whole, supply_of,
 }
 import ./measures { Amount, Solid, to_solid }
-import ./new_wood {
-  is_ready_day, lacks_figure, will_do, missing_figures, ready_on, split_by, split_today,
-}
+import ./new_wood { is_ready_day, lacks_figure, missing_figures, ready_on, split_by, split_today }
 import ./orders { Order }
 import ./plan_rules {
   as_forecast, as_forecasts, figures_of, is_early, is_filled, is_served, is_unknown, takes_all,
@@ -66,9 +64,6 @@ pub fn allotments(yard: Yard, today: SplitDate) -> List<Allotment> {
 
   open = requests(yard, today)
   unknown = unknown_kinds(open)
-  var lots_by_kind = lots_to_draw_on(yard, today), all = List<Allotment>()
-
-  var waiting = List<Request>()
   known = open.filter(one => not unknown.has(one.order.kind))
   proof unknown_is_right(open, unknown, yard, today)
   prove every name, order in yard.orders {
@@ -78,6 +73,9 @@ pub fn allotments(yard: Yard, today: SplitDate) -> List<Allotment> {
     is_listed_once(open, unknown, yard, today, name)
   }
 
+  // First come the dry orders that the batches can fill early. The others hold nothing yet.
+  var lots_by_kind = lots_to_draw_on(yard, today), all = List<Allotment>()
+  var waiting = List<Request>()
   for at, request in known {
     invariant is_in_step(lots_by_kind, yard, all) and are_served(yard, today, all)
     invariant every one in all { yard.orders.get(one.name) == one.order }
