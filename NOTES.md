@@ -1,11 +1,12 @@
 # Notes
 
 ## Open questions
-SPEC.md is silent on these. Each has the answer that the program gives today.
+Each has the answer that the program gives today.
 
-- **Should `plan` allow for a row of work that's split in several goes?** It doesn't: a row counts as
-  one batch. But a splitting takes one lot of logs and makes one batch, and a bag is filled from one
-  batch. So a row that's split from two lots, and has nothing to spare, can be a bag or a litre short.
+- **Should wet wood be joined into a batch that's dry sooner?** It's refused, though the ticket for
+  `join` doesn't list that refusal. B1 keeps its day of splitting and its drying months, so B2's wet wood
+  would go to orders for dry wood, against rule 3. Join the drier batch into the wetter one, or wait
+  until both are dry. The other way to keep the rule would be for a join to put off B1's dry day.
 
 ## Rules that must always hold
 1. Restacking, bagging, splitting or measuring never gives me more wood than I had.
@@ -24,8 +25,12 @@ SPEC.md is silent on these. Each has the answer that the program gives today.
     book as it was.
 12. If I split each row of the plan's work by its day, and lose no more than I said, every order with a
     Ready day can be delivered in full on that day, once restacked, from the wood that the plan gives it.
+    That's for a row that's split as one batch, or whose batches are joined into one: `plan` adds no
+    margin, and a row counts as one batch.
 13. The plan counts no wood and no log twice, and borrows no figure.
 14. `plan` never changes my book.
+15. Joining neither makes nor loses any solid volume, and changes no third batch.
+16. A book with no `join` gets the same reports as it did before there was such an entry.
 
 ## Other rules
 - Entries count in date order, and those of one day as they were written. But a factor or drying time
@@ -44,7 +49,11 @@ SPEC.md is silent on these. Each has the answer that the program gives today.
   to the stock, and takes back no earlier loss.
 - A loss for which the owner gave no reason is unexplained, also at splitting.
 - Logs count neither as stock in other measures nor towards an order's date.
-- Each splitting makes a new batch, and a batch's wood never moves to another.
+- Each splitting makes a new batch, and a batch's wood moves to another only by `join`.
+- If B2 isn't dry yet and either batch has no drying months, `join B2 into B1` is refused and asks for
+  them. But it's accepted if neither has any and B2 was split no later, since they'd get the same months.
+- Drying months that are entered for a batch by name count for all of its wood, joined wood too, from
+  that batch's own day of splitting.
 - Names of logs, batches and orders are single words, are case-sensitive and are never reused. A
   species is a single word in any case.
 - Bags are whole, and each is filled from one batch. Wood that fills no bag stays where it was.
