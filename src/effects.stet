@@ -3,7 +3,7 @@
 // few getters, such as `Ledger.held` and `Batch.is_dry`, which other claims pin down.
 import time { Date }
 import ./batches { Figure, Figures, Kind, is_set }
-import ./entries { Action, Delivery, Entry, Portion, Source, Split, Target }
+import ./entries { Action, Delivery, Entry, Join, Portion, Source, Split, Target }
 import ./ledger { Difference, Occasion, Pile }
 import ./measures { Amount, Factor, Measure, Solid }
 import ./orders { Order }
@@ -26,6 +26,7 @@ pub spec fn is_applied(before: Yard, after: Yard, entry: Entry) -> Bool {
       occasion = Occasion { date, activity: :moving, reason: move.reason }
       is_transferred(before, after, move.batch, move.source, move.batch, move.target, occasion)
     }
+    :join(join) => is_joined(before, after, join)
     :measure(name, found, reason) =>
       is_measured(before, after, name, found, Occasion { date, activity: :measuring, reason })
     :lose(name, source, reason) =>
@@ -222,6 +223,17 @@ spec fn fitting(yard: Yard, onto: Pile, wood: Solid) -> Solid? {
   if onto.measure is not :bags(_) { return wood }
   bag = 1000 * (try own_factor(yard, onto)).units
   Solid.units(wood.units / bag * bag)
+}
+
+// Each pile of the source goes whole onto the target's pile of that measure, and no other changes.
+spec fn is_joined(before: Yard, after: Yard, join: Join) -> Bool {
+  every pile: Pile {
+    moved = before.ledger.held(Pile { name: join.source, measure: pile.measure })
+    after.ledger.held(pile)
+      == before.ledger.held(pile)
+        - (if pile.name == join.source { moved } else { 0 })
+        + (if pile.name == join.target { moved } else { 0 })
+  }
 }
 
 // Returns the amount that a delivery takes off its order, and the wood that this is by the batch's

@@ -28,6 +28,9 @@ pub data Split {
 // Restacking, bagging or throwing loose.
 pub data Move { batch: Text, source: Source, target: Target, reason: Text? }
 
+// All the wood of the batch `source` becomes that of the batch `target`.
+pub data Join { source: Text, target: Text }
+
 // With no quantity, it's all that the order still needs. `packing` is how that wood was kept.
 pub data Delivery { order: Text, quantity: Quantity?, batch: Text, packing: Measure }
 
@@ -36,6 +39,7 @@ pub type Action =
   | buy(logs: Text, species: Text, solid: Entered)
   | split(Split)
   | move(Move)
+  | join(Join)
   | measure(name: Text, found: Quantity, reason: Text?)
   | lose(name: Text, source: Source, reason: Text)
   | order(name: Text, Order)
@@ -50,6 +54,7 @@ pub table Verb | form: Str {
   buy          | "LOGS SPECIES AMOUNT solid"
   split        | "LOGS [AMOUNT|all] solid into BATCH LENGTH [AMOUNT] MEASURE [because REASON]"
   move         | "BATCH [AMOUNT|all] MEASURE into [AMOUNT] MEASURE [because REASON]"
+  join         | "BATCH into BATCH"
   measure      | "BATCH|LOGS AMOUNT MEASURE [because REASON]"
   lose         | "BATCH|LOGS AMOUNT|all MEASURE because REASON"
   order        | "ORDER SPECIES LENGTH AMOUNT MEASURE dry|any [for DATE]"
@@ -82,6 +87,7 @@ fn read_action(verb: Verb, edit words: Words) -> Action {
     :buy => read_purchase(edit words)
     :split => :split(read_split(edit words))
     :move => :move(read_move(edit words))
+    :join => :join(read_join(edit words))
     :measure => :measure(words.name("a batch"), words.reading(), words.reason())
     :lose => {
       name = words.name("a batch")
@@ -148,6 +154,12 @@ fn read_move(edit words: Words) -> Move {
   source = read_source(edit words)
   words.keyword("into")
   Move { batch, source, target: read_target(edit words), reason: words.reason() }
+}
+
+fn read_join(edit words: Words) -> Join {
+  source = words.name("a batch")
+  words.keyword("into")
+  Join { source, target: words.name("a batch") }
 }
 
 fn read_order(edit words: Words) -> Order {

@@ -64,3 +64,11 @@ test "an order has to say whether it's for dry wood" {
   expect action_of("order Mari birch 50cm 5 loose any") is :order(_, other) and not other.needs_dry
   expect refusal("2026-03-01 order Mari birch 50cm 5 loose").starts_with("expected 'dry' or 'any'")
 }
+
+test "a join names two batches, and nothing more" {
+  expect action_of("join B2 into B1") == :join(Join { source: "B2", target: "B1" })
+  expect refusal("2026-03-01 join B2 B1")
+    == "expected 'into', but found 'B1'. Write: join BATCH into BATCH"
+  expect refusal("2026-03-01 join B2 into").starts_with("expected a batch, but the line ends")
+  expect refusal("2026-03-01 join B2 into B1 stacked").starts_with("expected the line to end")
+}

@@ -73,6 +73,16 @@ pub fn Ledger.piles_by_name(self) -> Map<Text, List<(Measure, Solid)>> {
   by_name
 }
 
+// Lists the measures in which a batch has wood, in the order in which its piles were started.
+pub fn Ledger.measures_of(self, name: Str) -> List<Measure> {
+  var measures = List<Measure>()
+  for pile, wood in @piles {
+    if wood > 0 and pile.name == name { measures.push(pile.measure) }
+  }
+
+  measures
+}
+
 pub fn Ledger.buy(edit self, pile: Pile, wood: Solid) {
   require wood >= 0
   claim if succeeds {
@@ -122,6 +132,13 @@ pub fn Ledger.transfer(
   if arrived < taken {
     @losses.push(Difference { pile: source, wood: taken - arrived, occasion })
   }
+}
+
+// Gives all of a pile to another batch, which keeps it in the same measure.
+pub fn Ledger.hand_over(edit self, pile: Pile, name: Str) {
+  wood = @held(pile)
+  @piles.get_or_insert(pile, 0) -= wood
+  @piles.get_or_insert(Pile { name, measure: pile.measure }, 0) += wood
 }
 
 pub fn Ledger.write_off(edit self, pile: Pile, wood: Solid, occasion: Occasion) {

@@ -281,6 +281,7 @@ test "a book that isn't UTF-8 is left as it was" with scenarios {
 test "add by itself lists the forms of the entries" with scenarios {
   with_book("", () => {
     expect run_command("new add").stdout.contains("[DATE] buy LOGS SPECIES AMOUNT solid\n")
+    expect run_command("new add").stdout.contains("[DATE] join BATCH into BATCH\n")
     expect read_file("new") is none
   })
 }
@@ -488,6 +489,7 @@ const season = """
   2026-09-28 deliver Mari from B1 bag40
   2026-09-28 deliver Kool 2.5 loose from B2 loose
   2026-09-29 cancel Jaan
+  2026-10-02 join B2 into B1
   """
 
 test "a season with every form of entry" with scenarios {
@@ -504,6 +506,8 @@ test "a season with every form of entry" with scenarios {
       """)
     expect run_command("yard orders --on 2026-10-01").stdout
       .ends_with("22.500 loose  2026-11-01  2026-11-01  B1 20.250, B2 2.250\n")
+    expect run_command("yard orders --on 2026-10-02").stdout
+      .ends_with("22.500 loose  2026-11-01  2026-11-01  B1 22.500\n")
   })
 }
 
@@ -807,5 +811,113 @@ test "there's no plan for a day on which the book takes no splitting" with scena
       exit_code: 2,
       stderr: "firewood: there's no plan, since wood has to be split before the year 9900\n",
     }
+  })
+}
+
+const birch_figures = """
+  2026-03-01 factor birch 50cm stacked 0.70
+  2026-03-01 factor birch 50cm loose 0.40
+  2026-03-01 factor birch 50cm bag40 0.025
+  2026-03-01 drying birch 50cm 6 months
+
+  """
+
+const two_lots = birch_figures + """
+  2026-03-02 buy L1 birch 1.01 solid
+  2026-03-02 buy L2 birch 2.99 solid
+  2026-03-15 split L1 all solid into B1 50cm stacked
+  2026-03-15 split L2 all solid into B2 50cm stacked
+  2026-03-15 order Pood birch 50cm 160 bag40 dry
+
+  """
+
+const odd_ends = birch_figures + """
+  2026-03-02 buy L1 birch 20 solid
+  2026-03-10 split L1 2.16 solid into Old 50cm stacked
+  2026-03-10 factor Old stacked 0.63
+  2026-03-15 split L1 7 solid into B1 50cm stacked
+  2026-09-20 move Old stacked into 1.25 loose
+  2026-09-20 move Old stacked into 16 bag40
+  2026-09-21 lose Old 0.25 loose because rot
+
+  """
+
+test "two batches fill one more bag from the day that they're joined" with scenarios {
+  with_book(two_lots, () => {
+    expect run_command("yard add 2026-03-16 join B2 into B1")
+      == CommandResult { stdout: "Added line 10: 2026-03-16 join B2 into B1\n" }
+    expect run_command("yard orders --on 2026-04-01") == CommandResult {
+      stdout: """
+        Open orders on 2026-04-01
+
+        Order  Wood            To deliver  Wanted  Earliest    From
+        Pood   birch 50cm dry  160 bag40           2026-09-15  B1 160
+
+        """,
+    }
+
+    expect run_command("yard orders --on 2026-03-15").stdout
+      .ends_with("short by 1  B1 40, B2 119\n")
+    expect run_command("yard add 2026-04-02 join B2 into B1")
+      == CommandResult { exit_code: 1, stderr: "firewood: not added: B2 has no wood\n" }
+  })
+}
+
+test "joined wood is shown by its new batch's factors, and its losses stay" with scenarios {
+  with_book(odd_ends + "2026-10-01 join Old into B1\n", () => {
+    expect run_command("yard stock --in stacked --on 2026-10-01") == CommandResult {
+      stdout: """
+        Stock on 2026-10-01, in stacked m³
+
+        Batch  Wood        Split       Months  Dry on      Kept as                                Amount
+        B1     birch 50cm  2026-03-15  6 of 6  2026-09-15  11.800 stacked, 1.000 loose, 16 bag40  12.942
+
+        Wood           Dry   Total
+        birch 50cm  12.942  12.942
+        all         12.942  12.942
+
+        Logs  Species  Solid m³
+        L1    birch      10.840
+
+        """,
+    }
+
+    expect run_command("yard losses --on 2026-10-01") == CommandResult {
+      stdout: """
+        Losses up to 2026-10-01, in solid m³
+
+        Date        From       How           Lost  Reason
+        2026-09-21  Old loose  written off  0.100  rot
+
+        In the yard         19.900
+        Delivered            0.000
+        Explained losses     0.100
+        Unexplained losses   0.000
+        Bought              20.000
+
+        """,
+    }
+  })
+}
+
+test "a refused join says why, and leaves the book as it was" with scenarios {
+  (book, entry, reason) = each(
+    (
+      odd_ends + "2026-09-22 factor B1 bag40 0.02\n",
+      "2026-10-01 join Old into B1",
+      "Old has filled bag40, for which B1 has another factor",
+    ),
+    (
+      two_lots.replace("B2 50cm", "B2 30cm") + "2026-03-01 drying birch 30cm 6 months\n",
+      "2026-03-16 join B2 into B1",
+      "B2 is birch 30cm, but B1 is birch 50cm",
+    ),
+    (Text(two_lots), "2026-03-16 join B1 into B1", "B1 can't be joined into itself"),
+    (Text(two_lots), "2026-03-14 join B2 into B1", "there's no batch B2 by this date"),
+  )
+  with_book(book, () => {
+    expect run_command("yard add {entry}")
+      == CommandResult { exit_code: 1, stderr: "firewood: not added: {reason}\n" }
+    expect read_file("yard") == book
   })
 }

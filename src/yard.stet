@@ -2,7 +2,7 @@
 import time { Date }
 import ./batches { Batch, Batches, Figure, Kind, SplitDate }
 import ./effects
-import ./entries { Delivery, Entry, Move, Source, Split, Subject, Target }
+import ./entries { Delivery, Entry, Join, Move, Source, Split, Subject, Target }
 import ./ledger { Ledger, Occasion, Pile }
 import ./measures { Amount, Factor, Measure, Solid, from_solid, solid_text, to_solid }
 import ./orders { Order }
@@ -56,6 +56,7 @@ pub fn Yard.apply(edit self, entry: Entry) {
     :buy(logs, species, solid) => @buy(logs, species, to_solid(solid, 1))
     :split(split) => @split(split, entry.date)
     :move(move) => @move(move, entry.date)
+    :join(join) => @join(join)
     :measure(name, found, reason) => @measure(name, found, reason, entry.date)
     :lose(name, source, reason) => @lose(name, source, reason, entry.date)
     :order(name, order) => @place_order(name, order)
@@ -143,6 +144,31 @@ fn Yard.move(edit self, move: Move, date: Date) {
   _ = @batch(move.batch)
   occasion = Occasion { date, activity: :moving, reason: move.reason }
   @transfer(move.batch, move.source, move.batch, move.target, occasion)
+}
+
+fn Yard.join(edit self, join: Join) {
+  measures = @ledger.measures_of(join.source)
+  check_can_join(@batch(join.source), @batch(join.target), measures)
+  for measure in measures {
+    @ledger.hand_over(Pile { name: join.source, measure }, join.target)
+  }
+}
+
+// `measures` are those in which the source has wood.
+fn check_can_join(source: Batch, target: Batch, measures: [Measure]) {
+  if source.name == target.name { fail mistake("{source.name} can't be joined into itself") }
+  if source.kind != target.kind {
+    fail mistake("{source.name} is {source.kind}, but {target.name} is {target.kind}")
+  }
+
+  if measures.is_empty() { fail mistake("{source.name} has no wood") }
+  for measure in measures {
+    if measure is not :bags(_) { continue }
+    factor = target.factor(measure) else fail mistake(missing_factor(target, measure))
+    if source.factor(measure) != factor {
+      fail mistake("{source.name} has filled {measure}, for which {target.name} has another factor")
+    }
+  }
 }
 
 fn Yard.measure(edit self, name: Str, found: Quantity, reason: Text?, date: Date) {

@@ -173,3 +173,69 @@ test "an entry that would leave part of a bag is accepted after what its refusal
   expect refusal([bagging, factor, any_order, "move B1 10 bag40 into loose", from_loose])
     == "accepted"
 }
+
+const second_batch = "split L1 2 solid into B2 50cm stacked"
+const joining = "join B2 into B1"
+
+test "a join moves the solid volume of each pile, and leaves all else as it was" {
+  entries = [
+    second_batch,
+    "split L1 1 solid into B3 50cm stacked",
+    "factor B2 stacked 0.63",
+    "drying B2 1 month",
+    "move B2 stacked into 1 loose",
+    "move B2 stacked into 4 bag40",
+    "lose B2 1 bag40 because torn",
+    "move B1 stacked into 8 bag40",
+    joining,
+  ]
+  (before, yard) = (yard_after(entries[..entries.size - 1]), yard_after(entries))
+  piles = yard.ledger.piles_by_name()
+  expect piles["B1"] == [(:stacked, 8.3), (:bags(40), 0.275), (:loose, 0.4)]
+  expect not piles.has("B2") and piles["B3"] == [(:stacked, 1)]
+  expect yard.batches == before.batches and yard.ledger.losses == before.ledger.losses
+}
+
+// B2 is dry at once, so its wood is never wetter than B1's.
+fn with_dry_batch(entries: [Str]) -> List<Str> { [second_batch, "drying B2 0 months"] + entries }
+
+test "a batch that was empty, or lacks a factor, can be joined into" {
+  expect yard_after(with_dry_batch(["lose B1 all stacked because fire", joining]))
+      .held("B1", :stacked)
+    == 2
+  expect yard_after([
+    "split L1 1 solid into B2 30cm loose",
+    "split L1 2 solid into B3 30cm stacked",
+    "join B2 into B3",
+  ]).ledger.piles_by_name()["B3"] == [(:stacked, 2), (:loose, 1)]
+}
+
+test "a batch that was joined into another is empty, and keeps its name" {
+  expect refusal(with_dry_batch([joining, joining])) == "B2 has no wood"
+  expect refusal(with_dry_batch([joining, second_batch])) == "the name B2 is taken"
+  expect yard_after(with_dry_batch([joining, "drying B2 6 months", "join B1 into B2"]))
+      .held("B2", :stacked)
+    == 9
+}
+
+test "a join needs two batches of one species and length" {
+  expect refusal([each("join B9 into B1", "join B1 into B9")]) == "there's no batch B9 by this date"
+  expect refusal([each("join L1 into B1", "join B1 into L1")])
+    == "L1 is logs, and not a batch of split wood"
+  expect refusal(["join B1 into B1"]) == "B1 can't be joined into itself"
+  expect refusal(["split L1 1 solid into B2 30cm loose", joining])
+    == "B2 is birch 30cm, but B1 is birch 50cm"
+  expect refusal(["buy L2 alder 1 solid", "split L2 all solid into B2 50cm loose", joining])
+    == "B2 is alder 50cm, but B1 is birch 50cm"
+}
+
+test "filled bags are joined only into a batch that has the same factor for them" {
+  (other, bagging) = ("factor B2 bag40 0.02", "move B2 stacked into 4 bag40")
+  expect refusal(with_dry_batch([other, bagging, joining]))
+    == "B2 has filled bag40, for which B1 has another factor"
+  expect refusal(with_dry_batch(["factor B2 bag60 0.04", "move B2 stacked into 4 bag60", joining]))
+    == "B1 has no bag60 factor by this date. Enter: 2026-03-01 factor birch 50cm bag60 FACTOR"
+  expect refusal(with_dry_batch([other, bagging, "move B2 all bag40 into loose", joining]))
+    == "accepted"
+  expect refusal(with_dry_batch([other, "move B1 stacked into 4 bag40", joining])) == "accepted"
+}
