@@ -921,3 +921,17 @@ test "a refused join says why, and leaves the book as it was" with scenarios {
     expect read_file("yard") == book
   })
 }
+
+test "wet wood joins a dry batch only from the day that it's dry itself" with scenarios {
+  with_book(spring, () => {
+    expect run_command("yard add 2026-10-31 join B2 into B1") == CommandResult {
+      exit_code: 1,
+      stderr: "firewood: not added: B2 isn't dry until 2026-11-01, but in B1 it would count as dry "
+        + "sooner. Join the drier batch into the wetter one, or wait until then\n",
+    }
+
+    expect run_command("yard add 2026-11-01 join B2 into B1").exit_code == 0
+    expect run_command("yard add 2026-06-01 drying B2 7 months").stderr
+      .starts_with("firewood: not added: line 12 wouldn't hold: B2 isn't dry until 2026-12-01")
+  })
+}

@@ -56,7 +56,7 @@ pub fn Yard.apply(edit self, entry: Entry) {
     :buy(logs, species, solid) => @buy(logs, species, to_solid(solid, 1))
     :split(split) => @split(split, entry.date)
     :move(move) => @move(move, entry.date)
-    :join(join) => @join(join)
+    :join(join) => @join(join, entry.date)
     :measure(name, found, reason) => @measure(name, found, reason, entry.date)
     :lose(name, source, reason) => @lose(name, source, reason, entry.date)
     :order(name, order) => @place_order(name, order)
@@ -146,9 +146,12 @@ fn Yard.move(edit self, move: Move, date: Date) {
   @transfer(move.batch, move.source, move.batch, move.target, occasion)
 }
 
-fn Yard.join(edit self, join: Join) {
+fn Yard.join(edit self, join: Join, date: Date) {
+  source = @batch(join.source)
+  target = @batch(join.target)
   measures = @ledger.measures_of(join.source)
-  check_can_join(@batch(join.source), @batch(join.target), measures)
+  check_can_join(source, target, measures)
+  check_dries_in_time(source, target, date)
   for measure in measures {
     @ledger.hand_over(Pile { name: join.source, measure }, join.target)
   }
@@ -168,6 +171,24 @@ fn check_can_join(source: Batch, target: Batch, measures: [Measure]) {
     if source.factor(measure) != factor {
       fail mistake("{source.name} has filled {measure}, for which {target.name} has another factor")
     }
+  }
+}
+
+// Joined wood counts as dry when its new batch does. It has to be dry by then, or an order for dry
+// wood could get it wet.
+fn check_dries_in_time(source: Batch, target: Batch, date: Date) {
+  if source.is_dry(date) { return }
+  match (source.dry_on(), target.dry_on()) {
+    (some(dry_on), some(counted_on)) => if dry_on > counted_on {
+      fail mistake(
+        "{source.name} isn't dry until {dry_on}, but in {target.name} it would count as dry sooner. "
+          + "Join the drier batch into the wetter one, or wait until then"
+      )
+    }
+    // Both will get the first drying months that are entered for their kind.
+    (none, none) if source.split_on <= target.split_on => {}
+    (none, _) => fail mistake(missing_drying(source))
+    (_, none) => fail mistake(missing_drying(target))
   }
 }
 

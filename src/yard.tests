@@ -239,3 +239,25 @@ test "filled bags are joined only into a batch that has the same factor for them
     == "accepted"
   expect refusal(with_dry_batch([other, "move B1 stacked into 4 bag40", joining])) == "accepted"
 }
+
+test "wood isn't joined into a batch in which it would count as dry while it's wet" {
+  expect refusal([second_batch, joining]).starts_with("B2 isn't dry until 2026-11-01")
+  expect refusal([second_batch, "lose B1 all stacked because fire", joining])
+    .starts_with("B2 isn't dry until 2026-11-01")
+  expect refusal([second_batch, "drying B1 9 months", "join B1 into B2"])
+    .starts_with("B1 isn't dry until 2026-12-01")
+  expect refusal([second_batch, "join B1 into B2"]) == "accepted"
+  expect refusal([second_batch, "drying B2 4 months", joining]) == "accepted"
+}
+
+test "a join asks for drying months just if it can't tell without them" {
+  (older, younger) = ("split L1 1 solid into C1 30cm loose", "split L1 1 solid into C2 30cm loose")
+  backdated = "{younger}\n2026-04-01 {older}"
+  expect refusal([older, younger, each("join C1 into C2", "join C2 into C1")]) == "accepted"
+  expect refusal([backdated, "join C1 into C2"]) == "accepted"
+  expect refusal([backdated, "join C2 into C1"])
+    == "C2 has no drying months by this date. Enter: 2026-05-01 drying birch 30cm N months"
+  expect refusal([backdated, "drying C2 0 months", "join C2 into C1"]) == "accepted"
+  expect refusal([backdated, "drying C2 6 months", each("join C1 into C2", "join C2 into C1")])
+    .starts_with("C1 has no drying months")
+}
