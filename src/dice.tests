@@ -140,7 +140,7 @@ pub fn Dice.step(edit self, yard: PlainYard, date: Date) -> Step {
   batch = @known(yard.batches.keys())
   name = if @one_in(5) { @known(yard.logs.keys()) } else { batch }
   (packing, pile) = (@packing(), @pile(yard, name))
-  match @rng.below(28) {
+  match @rng.below(31) {
     0 | 1 => :factor(@wood(), packing, @factor(packing))
     2 | 3 => :drying(@wood(), @rng.between(0, 14))
     4 | 5 => :own_factor(name, packing, @factor(packing))
@@ -155,6 +155,7 @@ pub fn Dice.step(edit self, yard: PlainYard, date: Date) -> Step {
     18 => :lose(name, @part(yard, name, pile).0, pile)
     19..=22 => :order(@fresh("O", yard.orders.size), @order(date))
     23 => :cancel(@known(yard.orders.keys()))
+    24..=26 => :join(name, @known(yard.batches.keys()))
     else => @delivery(yard, name, pile)
   }
 }

@@ -167,6 +167,34 @@ test "an entry that isn't backdated rewrites no batch's figures and no earlier l
   }
 }
 
+fn dry_wood(yard: Yard, date: Date) -> Int {
+  dry = yard.ledger.piles_by_name().filter((name, _) => {
+    yard.batches.by_name.get(name) is some(batch) and batch.is_dry(date)
+  })
+
+  dry.values().sum(piles => piles.sum(((_, wood)) => wood.units))
+}
+
+// This doesn't rest on the rule for joining: the book is compared with and without the join.
+test "a join makes no more wood dry on any day, whatever months were missing" (seed: u32) {
+  set_time_limit(120s)
+  var dice = Dice(seed)
+  books = random_books(edit dice)
+  today = books.last_day
+  for name, batch in books.yard.batches {
+    join = "{today} join {name} into {dice.pick(books.yard.batches.keys())}\n"
+    later = "{dice.day(today, 60)} drying {batch.wood.text()} {dice.pick([0, 3, 14])} months\n"
+    if refusal_of(books.text + join) is not none { continue }
+    apart = Book.parse(books.text + later).yard_on(end_of_time)
+    joined = Book.parse(books.text + join + later).yard_on(end_of_time)
+    expect joined.ledger.in_yard() == apart.ledger.in_yard()
+    for _, one in joined.batches.by_name {
+      day = max(one.dry_on() else today, today)
+      expect dry_wood(joined, day) <= dry_wood(apart, day)
+    }
+  }
+}
+
 // A report that says nothing about a missing factor mustn't have needed it.
 fn Books.expect_told(self, make: fn(Yard, Date) -> Report) {
   yard = Book.parse(@text).yard_on(@last_day)
@@ -301,6 +329,7 @@ fn features(step: Step) -> List<Text> {
     :buy(_, _, _) => ["buy"]
     :split(_, _, length, change) => ["split {length}cm", "split {shape(change)}"]
     :move(_, change) => ["move {shape(change)}", "from {change.from.name}"]
+    :join(_, _) => ["join"]
     :measure(_, _, _, _) => ["measure"]
     :lose(_, part, _) => [if part is :all { "lose all" } else { "lose some" }]
     :order(_, _) => ["order"]
@@ -327,6 +356,14 @@ test "the random books have every sort of entry and forecast" {
     var dice = Dice(u32(seed))
     books = random_books(edit dice)
     for entry in books.entries { seen.extend(features(entry.step)) }
+    for at, entry in books.entries {
+      :join(from, onto) = entry.step else continue
+      yard = replay(books.entries[..at], entry.date)
+      if yard.held(from, :bag40) + yard.held(from, :bag500) > 0 { _ = seen.add("join bags") }
+      if not yard.batches[from].is_dry(entry.date) { _ = seen.add("join wet wood") }
+      if yard.stock(onto) == 0 { _ = seen.add("join into an empty batch") }
+    }
+
     if not books.entries.map(entry => entry.date).is_sorted() { _ = seen.add("backdated") }
     for promise in books.yard.promises(books.last_day) {
       start = max(books.last_day, books.yard.orders[promise.name].wanted_on else books.last_day)
@@ -347,7 +384,7 @@ test "the random books have every sort of entry and forecast" {
     split some into some, split some, split all into some, split all, split into some
     move some into some, move some, move all into some, move all, move into some
     deliver the rest, deliver some, backdated, waits, short, not counted, several batches
-    unsure after another
+    unsure after another, join, join bags, join wet wood, join into an empty batch
     """
   expect seen.keys().sorted().join(", ")
     == expected.replace("\n", ", ").split_text(", ").list().sorted().join(", ")
@@ -403,9 +440,20 @@ test "after the plan's work, every order can be delivered in full on its Ready d
     (species, some(length)) = wood.cut(' ') else panic("that's a species and a length")
     on = dice.pick([day, day, "{today}"])
     lost = decimal(litres_of(logs) * loss / 100, 3)
-    text.add("{on} buy M{at} {species} {logs} solid\n")
-    if loss > 0 { text.add("{on} lose M{at} {lost} solid because sawdust\n") }
+    text.add("{today} buy M{at} {species} {logs} solid\n")
+    if loss > 0 {
+      text.add("{today} lose M{at} {lost} solid because sawdust\n")
+    }
+
+    // Some rows are begun today as a batch of their own, which is joined to the rest.
+    early = (litres_of(logs) - litres_of(lost)) / 3
+    in_two_goes = early > 0 and dice.one_in(2)
+    if in_two_goes {
+      text.add("{today} split M{at} {decimal(early, 3)} solid into E{at} {length} stacked\n")
+    }
+
     text.add("{on} split M{at} all solid into N{at} {length} stacked\n")
+    if in_two_goes { text.add("{on} join E{at} into N{at}\n") }
     new_batches[(day, wood)] = "N{at}"
   }
 

@@ -29,6 +29,7 @@ pub type Step =
   | buy(logs: Text, species: Text, amount: Int)
   | split(logs: Text, batch: Text, length: Int, Change)
   | move(batch: Text, Change)
+  | join(from: Text, onto: Text)
   | measure(name: Text, found: Int, Form, reason: Text?)
   | lose(name: Text, Part, Form)
   | order(name: Text, PlainOrder)
@@ -123,6 +124,18 @@ fn PlainYard.apply(edit self, step: Step, date: Date) {
     :move(name, change) => {
       need(@batches.has(name))
       @change(name, name, change, date, "moving")
+    }
+    :join(from, onto) => {
+      gone = @batches.get(from) else fail Refused {}
+      kept = @batches.get(onto) else fail Refused {}
+      need(from != onto and gone.wood == kept.wood and @stock(from) > 0)
+      need(gone.is_dry_in(kept, date))
+      for form in Form.all.filter(form => @held(from, form) > 0) {
+        if form.is_bag() { need(@factor(from, form) == @factor(onto, form)) }
+        wood = @held(from, form)
+        @remove(from, form, wood)
+        @piles.get_or_insert((onto, form), 0) += wood
+      }
     }
     :measure(name, found, form, reason) => {
       missing = @held(name, form) - found * @factor(name, form)
@@ -222,6 +235,12 @@ pub fn PlainBatch.dry_on(self) -> Date? {
 
 pub fn PlainBatch.is_dry(self, date: Date) -> Bool { @dry_on() is some(dry_on) and dry_on <= date }
 
+// Whether it's sure to be dry on the first day, from this one, on which the other batch is.
+fn PlainBatch.is_dry_in(self, other: PlainBatch, date: Date) -> Bool {
+  if @months is none and other.months is none { return @split_on <= other.split_on }
+  @is_dry(max(date, other.dry_on() else date))
+}
+
 fn PlainOrder.accepts(self, batch: PlainBatch, date: Date) -> Bool {
   batch.wood == @wood and (not @is_dry or batch.is_dry(date))
 }
@@ -310,6 +329,7 @@ pub fn Dated.line(self) -> Text {
     :split(logs, batch, length, change) =>
       "split {logs} {change.source()} into {batch} {length}cm {change.target()}"
     :move(batch, change) => "move {batch} {change.source()} into {change.target()}"
+    :join(from, onto) => "join {from} into {onto}"
     :measure(name, found, form, reason) => "measure {name} {form.quantity(found)}{because(reason)}"
     :lose(name, part, form) => "lose {name} {part.text(form)} because rot"
     :order(name, order) => "order {name} {order.text()}"
