@@ -37,3 +37,9 @@ test "$(grep -c 'short by' out)" = 276
 "$PROGRAM" yard.txt plan --on 2026-12-31 > out
 test "$(grep -c 'new wood' out)" = 276
 grep -q '^birch  *5500\.700  *0\.000  *5500\.700  2026-12-31$' out
+
+# Every batch is dry by 2028, so all of them can be joined into one.
+awk 'BEGIN { for (i = 1; i < 5000; i++) print "2028-01-01 join B" i, "into B0" }' >> yard.txt
+"$PROGRAM" yard.txt stock --in loose --on 2028-01-01 > out
+grep -q '^B0 .* 44999\.000 stacked, 120000 bag40  86248\.250$' out
+grep -q '^all .* 86248\.250$' out

@@ -43,3 +43,14 @@ awk 'BEGIN {
 "$PROGRAM" yard.txt plan --on 9899-12-31 --loss 99 > out
 grep -q '^O999 .* 9999-12-31  *9899-12-31  new wood 1000000000$' out
 grep -q '^birch  *9917800010000000\.000  0\.000  9917800010000000\.000  9899-12-31$' out
+
+# One pile can hold all the wood that can be counted.
+awk 'BEGIN { for (i = 1; i < 922; i++) print "9899-12-31 join B" i, "into B0" }' >> yard.txt
+"$PROGRAM" yard.txt stock --in loose --on 9999-12-31 > out
+grep -q '^B0 .* 9220000000000000\.000 loose  9220000000000000\.000$' out
+
+"$PROGRAM" yard.txt orders --on 9899-12-31 > out
+grep -q '^Bags .* 9999-12-31 late  *B0 1000000000$' out
+
+"$PROGRAM" yard.txt plan --on 9899-12-31 --loss 99 > out
+grep -q '^birch  *9917800010000000\.000  0\.000  9917800010000000\.000  9899-12-31$' out
