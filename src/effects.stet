@@ -2,7 +2,7 @@
 // them is ever run. They read the factors from the batch itself. With `apply` they share only a
 // few getters, such as `Ledger.held` and `Batch.is_dry`, which other claims pin down.
 import time { Date }
-import ./batches { Figure, Figures, Kind, is_set }
+import ./batches { Batch, Figure, Figures, Kind, is_set }
 import ./entries { Action, Delivery, Entry, Join, Portion, Source, Split, Target }
 import ./ledger { Difference, Occasion, Pile }
 import ./measures { Amount, Factor, Measure, Solid }
@@ -225,14 +225,52 @@ spec fn fitting(yard: Yard, onto: Pile, wood: Solid) -> Solid? {
   Solid.units(wood.units / bag * bag)
 }
 
-// Each pile of the source goes whole onto the target's pile of that measure, and no other changes.
-spec fn is_joined(before: Yard, after: Yard, join: Join) -> Bool {
+pub spec fn is_joined(before: Yard, after: Yard, join: Join) -> Bool {
   every pile: Pile {
-    moved = before.ledger.held(Pile { name: join.source, measure: pile.measure })
-    after.ledger.held(pile)
-      == before.ledger.held(pile)
-        - (if pile.name == join.source { moved } else { 0 })
-        + (if pile.name == join.target { moved } else { 0 })
+    after.ledger.held(pile) == held_once_joined(before, join, pile)
+  }
+}
+
+// Each pile of the source goes whole onto the target's pile of that measure, and no other changes.
+pub spec fn held_once_joined(before: Yard, join: Join, pile: Pile) -> Solid {
+  if pile.name == join.source { return 0 }
+  if pile.name != join.target { return before.ledger.held(pile) }
+  before.ledger.held(pile) + before.ledger.held(Pile { name: join.source, measure: pile.measure })
+}
+
+// Two batches of one kind can be joined if the source has wood, its bags would hold the same wood
+// in the target, and it dries in time.
+pub spec fn is_joinable(yard: Yard, join: Join, date: Date) -> Bool {
+  source = yard.batches.by_name.get(join.source) else return false
+  target = yard.batches.by_name.get(join.target) else return false
+  not yard.logs.has(join.source)
+    and not yard.logs.has(join.target)
+    and join.source != join.target
+    and source.kind == target.kind
+    and yard.ledger.stock(join.source) > 0
+    and dries_in_time(source, target, date)
+    and every measure: Measure {
+      if measure is :bags(_) and yard.ledger.held(Pile { name: join.source, measure }) > 0 {
+        target.figures.factors.get(measure) is some(factor)
+          and source.figures.factors.get(measure) == factor
+      }
+    }
+}
+
+spec fn dries_in_time(source: Batch, target: Batch, date: Date) -> Bool {
+  if source.figures.drying_months is none and target.figures.drying_months is none {
+    return source.split_on <= target.split_on
+  }
+
+  source.is_dry(date) or (target.dry_on() is some(dry_on) and source.is_dry(dry_on))
+}
+
+// From the day of the join, the wood only counts as dry when it would have in its own batch.
+pub spec fn is_dry_no_sooner(before: Yard, after: Yard, join: Join, date: Date) -> Bool {
+  source = before.batches.by_name.get(join.source) else return false
+  target = after.batches.by_name.get(join.target) else return false
+  every day: Date {
+    if day >= date and target.is_dry(day) { source.is_dry(day) }
   }
 }
 

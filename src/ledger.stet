@@ -75,8 +75,16 @@ pub fn Ledger.piles_by_name(self) -> Map<Text, List<(Measure, Solid)>> {
 
 // Lists the measures in which a batch has wood, in the order in which its piles were started.
 pub fn Ledger.measures_of(self, name: Str) -> List<Measure> {
+  claim every measure: Measure { result.has(measure) == (@held(Pile { name, measure }) > 0) }
+  claim result.is_empty() == (@stock(name) == 0)
+
   var measures = List<Measure>()
   for pile, wood in @piles {
+    invariant every measure: Measure {
+      measures.has(measure)
+        == (not _rest.has(Pile { name, measure }) and @held(Pile { name, measure }) > 0)
+    }
+
     if wood > 0 and pile.name == name { measures.push(pile.measure) }
   }
 
@@ -136,6 +144,9 @@ pub fn Ledger.transfer(
 
 // Gives all of a pile to another batch, which keeps it in the same measure.
 pub fn Ledger.hand_over(edit self, pile: Pile, name: Str) {
+  claim @in_yard() == (old self).in_yard()
+  claim every other: Text { other == name or @stock(other) <= (old self).stock(other) }
+
   wood = @held(pile)
   @piles.get_or_insert(pile, 0) -= wood
   @piles.get_or_insert(Pile { name, measure: pile.measure }, 0) += wood

@@ -24,12 +24,25 @@ pub fn Yard.apply(edit self, entry: Entry) {
   // Only a purchase adds wood to the yard.
   claim entry.action is :buy(_, _, _) or @ledger.in_yard() <= (old @ledger).in_yard()
 
-  // Restacking, bagging or measuring one batch can't enlarge it, even at the cost of another.
-  claim entry.action is :buy(_, _, _) | :split(_)
-    or every name: Text { @ledger.stock(name) <= (old @ledger).stock(name) }
+  // Restacking, bagging or measuring one batch can't enlarge it, even at the cost of another. A
+  // join enlarges just the batch that it goes into.
+  claim entry.action is :buy(_, _, _) | :split(_) or every name: Text {
+    (entry.action is :join(join) and name == join.target)
+      or @ledger.stock(name) <= (old @ledger).stock(name)
+  }
+
+  // Joining neither makes nor loses wood.
+  claim if entry.action is :join(_) {
+    @ledger.in_yard() == (old @ledger).in_yard() and @ledger.losses == (old @ledger).losses
+  }
+
+  // Joining never passes wet wood off as dry.
+  claim if succeeds and entry.action is :join(join) {
+    effects.is_dry_no_sooner(old self, self, join, entry.date)
+  }
 
   // Each entry changes the piles by just what it says, converted by their own batch's factors.
-  claim if succeeds { effects.is_applied(old self, self, entry) }
+  claim if succeeds { effects.is_applied(old self, self, entry) } by { cases entry.action }
 
   // It changes no species, no figures and no orders but those that it's about.
   claim if succeeds { effects.are_logs_kept(old self, self, entry.action) }
@@ -42,7 +55,11 @@ pub fn Yard.apply(edit self, entry: Entry) {
     succeeds == effects.is_settable(old self, name, figure)
   }
 
-  // A delivery or a measurement that's in order isn't refused.
+  // A join, a delivery or a measurement that's in order isn't refused.
+  claim if entry.action is :join(join) {
+    succeeds == effects.is_joinable(old self, join, entry.date)
+  }
+
   claim if entry.action is :measure(name, found, _) {
     succeeds == (effects.own_factor(old self, Pile { name, measure: found.measure }) is not none)
   }
@@ -147,12 +164,29 @@ fn Yard.move(edit self, move: Move, date: Date) {
 }
 
 fn Yard.join(edit self, join: Join, date: Date) {
+  claim succeeds == effects.is_joinable(old self, join, date)
+  claim if succeeds { effects.is_joined(old self, self, join) }
+
   source = @batch(join.source)
   target = @batch(join.target)
   measures = @ledger.measures_of(join.source)
   check_can_join(source, target, measures)
   check_dries_in_time(source, target, date)
-  for measure in measures {
+  for at, measure in measures {
+    invariant @ledger.in_yard() == (old @ledger).in_yard()
+    invariant every name: Text {
+      name == join.target or @ledger.stock(name) <= (old @ledger).stock(name)
+    }
+
+    invariant every pile: Pile {
+      @ledger.held(pile)
+        == if measures[..at].has(pile.measure) {
+          effects.held_once_joined(old self, join, pile)
+        } else {
+          (old @ledger).held(pile)
+        }
+    }
+
     @ledger.hand_over(Pile { name: join.source, measure }, join.target)
   }
 }
