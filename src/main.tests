@@ -1,6 +1,7 @@
 // These tests run the real main on a simulated machine.
 import server/scenarios {
   CommandResult, check_all_or_nothing, check_concurrent, read_file, read_file_bytes, run_command,
+  write_file,
 }
 import shlex
 import unicode
@@ -933,5 +934,50 @@ test "wet wood joins a dry batch only from the day that it's dry itself" with sc
     expect run_command("yard add 2026-11-01 join B2 into B1").exit_code == 0
     expect run_command("yard add 2026-06-01 drying B2 7 months").stderr
       .starts_with("firewood: not added: line 12 wouldn't hold: B2 isn't dry until 2026-12-01")
+  })
+}
+
+// B2's wood isn't dry until 1 December, and is in a batch that was split five months before it.
+const young_in_old = """
+  2026-01-01 factor birch 50cm stacked 0.70
+  2026-01-01 drying birch 50cm 6 months
+  2026-01-01 buy L1 birch 50 solid
+  2026-01-01 split L1 7 solid into B1 50cm stacked
+  2026-01-01 drying B1 12 months
+  2026-06-01 split L1 7 solid into B2 50cm stacked
+  2026-06-01 join B2 into B1
+
+  """
+
+test "a batch's own months can't pass younger wood that it took in off as dry" with scenarios {
+  entry = "2026-07-01 drying B1 6 months"
+  reason = "B1 has taken in wood that was split later and isn't dry until 2026-12-01, "
+    + "but these months would count it as dry sooner\n"
+  with_book(young_in_old, () => {
+    expect run_command("yard add {entry}")
+      == CommandResult { exit_code: 1, stderr: "firewood: not added: {reason}" }
+    expect read_file("yard") == young_in_old
+    expect run_command("yard add 2026-07-01 drying B1 11 months")
+      == CommandResult { stdout: "Added line 8: 2026-07-01 drying B1 11 months\n" }
+
+    write_file("yard", young_in_old + entry)
+    expect run_command("yard stock --on 2026-07-01")
+      == CommandResult { exit_code: 1, stderr: "firewood: yard, line 8: {reason}" }
+  })
+}
+
+test "a batch that took in older wood can have fewer months" with scenarios {
+  book = """
+    2026-01-01 factor birch 50cm stacked 0.70
+    2026-01-01 drying birch 50cm 6 months
+    2026-01-01 buy L1 birch 50 solid
+    2026-05-01 split L1 7 solid into B1 50cm stacked
+    2026-06-01 split L1 7 solid into B2 50cm stacked
+    2026-06-01 join B1 into B2
+
+    """
+  with_book(book, () => {
+    expect run_command("yard add 2026-07-01 drying B2 4 months")
+      == CommandResult { stdout: "Added line 7: 2026-07-01 drying B2 4 months\n" }
   })
 }
