@@ -195,6 +195,57 @@ test "a join makes no more wood dry on any day, whatever months were missing" (s
   }
 }
 
+// An entry for a yard of small batches of one kind, which are often joined or given other months.
+fn mixing_step(edit dice: Dice, yard: PlainYard) -> Step {
+  (names, months) = (yard.batches.keys(), dice.pick([0, 2, 3, 4, 6, 6, 12, 18]))
+  stocked = names.filter(name => yard.stock(name) > 0)
+  if stocked.size < 2 or (stocked.size < 4 and dice.one_in(3)) {
+    change = Change { taken: :amount(1000), from: :solid, made: none, onto: :loose, reason: none }
+    return :split("L", "B{names.size}", 50, change)
+  }
+
+  name = dice.pick(if dice.one_in(4) { names } else { stocked })
+  if dice.one_in(12) { return :drying(yard.batches[name].wood, months) }
+  if dice.one_in(12) { return :lose(name, :all, :loose) }
+  if dice.one_in(2) { :own_drying(name, months) } else { :join(dice.pick(stocked), name) }
+}
+
+// The first day from this one on which a batch counts as dry.
+fn dry_from(yard: Yard, name: Str, date: Date) -> Date {
+  max(yard.batches.by_name[name].dry_on() else end_of_time, date)
+}
+
+// This doesn't rest on the rules for refusing: the wood of each splitting is followed through the
+// book, under the name of its first batch.
+test "no entry makes joined wood dry early by months from before it was split" (seed: u32) {
+  set_time_limit(120s)
+  var dice = Dice(seed), books = Books {}, before = Yard.new()
+  var kept_in = Map<Text, Text>(), really_dry = Map<Text, Date>()
+  expect books.enter(first_day, :buy("L", "birch", 100_000))
+  for _ in 0..100 {
+    date = if dice.one_in(4) { dice.day(books.last_day, 20) } else { books.last_day }
+    step = mixing_step(edit dice, books.yard)
+    if not books.enter(date, step) { continue }
+    after = Book.parse(books.text).yard_on(date)
+    if step is :split(_, name, _, _) { kept_in[name] = name }
+    if step is :lose(name, _, _) { kept_in.retain((_, batch) => batch != name) }
+    for wood, edit batch in kept_in {
+      had = before.batches.by_name.get(batch) else continue
+      if step is :join(from, onto) and from == batch {
+        if had.dry_on() is some(day) { _ = really_dry.get_or_insert(wood, day) }
+        batch = onto
+      }
+
+      if after.batches.by_name[batch].split_on < after.batches.by_name[wood].split_on {
+        expect dry_from(after, batch, date)
+          >= min(dry_from(before, had.name, date), really_dry[wood])
+      }
+    }
+
+    before = after
+  }
+}
+
 // A report that says nothing about a missing factor mustn't have needed it.
 fn Books.expect_told(self, make: fn(Yard, Date) -> Report) {
   yard = Book.parse(@text).yard_on(@last_day)
