@@ -3,6 +3,9 @@
 ## Open questions
 Each has the answer that the program gives today.
 
+- **Which dry day has wood that came through several joins?** The one that it had just before its first
+  join, or if it had no months then, just before the first at which it had some. So B2's wood, joined
+  into B1 and then into B0, is held to B2's day, even if B1's was sooner or later.
 - **Should wet wood be joined into a batch that's dry sooner?** It's refused, though the ticket for
   `join` doesn't list that refusal. B1 keeps its day of splitting and its drying months, so B2's wet wood
   would go to orders for dry wood, against rule 3. Join the drier batch into the wetter one, or wait
@@ -31,6 +34,7 @@ Each has the answer that the program gives today.
 14. `plan` never changes my book.
 15. Joining neither makes nor loses any solid volume, and changes no third batch.
 16. A book with no `join` gets the same reports as it did before there was such an entry.
+17. Joined wood never counts as dry sooner because of months that are counted from before it was split.
 
 ## Other rules
 - Entries count in date order, and those of one day as they were written. But a factor or drying time
@@ -54,6 +58,8 @@ Each has the answer that the program gives today.
   them. But it's accepted if neither has any and B2 was split no later, since they'd get the same months.
 - Drying months that are entered for a batch by name count for all of its wood, joined wood too, from
   that batch's own day of splitting.
+- Joined wood counts as being in its batch until that batch is empty or is joined into another, since
+  the book can't tell which wood was delivered or lost. After that it's no reason to refuse months.
 - Names of logs, batches and orders are single words, are case-sensitive and are never reused. A
   species is a single word in any case.
 - Bags are whole, and each is filled from one batch. Wood that fills no bag stays where it was.

@@ -2,13 +2,13 @@
 // them is ever run. They read the factors from the batch itself. With `apply` they share only a
 // few getters, such as `Ledger.held` and `Batch.is_dry`, which other claims pin down.
 import time { Date }
-import ./batches { Batch, Figure, Figures, Kind, is_set }
+import ./batches { Batch, Figure, Figures, Kind, Months, is_set }
 import ./entries { Action, Delivery, Entry, Join, Portion, Source, Split, Target }
 import ./ledger { Difference, Occasion, Pile }
 import ./measures { Amount, Factor, Measure, Solid }
 import ./orders { Order }
 import ./words { Quantity }
-import ./yard { Yard }
+import ./yard { Origin, Yard }
 
 pub spec fn is_applied(before: Yard, after: Yard, entry: Entry) -> Bool {
   date = entry.date
@@ -62,10 +62,55 @@ pub spec fn are_batches_kept(before: Yard, after: Yard, action: Action) -> Bool 
   }
 }
 
-// A batch can have any figure by which its bags, as they're counted now, still hold the same wood.
-pub spec fn is_settable(yard: Yard, name: Text, figure: Figure) -> Bool {
+spec fn origins_of(yard: Yard, name: Text) -> [Origin] { yard.origins.get(name) else [] }
+
+// Wood keeps its day of splitting through every join, and the first dry day that it had at one.
+pub spec fn are_origins_kept(before: Yard, after: Yard, entry: Entry) -> Bool {
+  every name: Text {
+    (had, has) = (origins_of(before, name), origins_of(after, name))
+    match entry.action {
+      :split(split) if name == split.batch =>
+        has.size == 1 and has[0].split_on == entry.date and has[0].dry_on is none
+      :join(join) if name == join.source => has.is_empty()
+      :join(join) if name == join.target => {
+        dry_on = before.batches.by_name.get(join.source)?.dry_on()
+        moved = origins_of(before, join.source)
+          .map(origin => Origin { ..origin, dry_on: origin.dry_on else dry_on })
+        has == if before.ledger.stock(name) > 0 { had + moved } else { moved }
+      }
+      else => has == had
+    }
+  }
+}
+
+// From this day, the batch counts as dry only when all the younger wood in it is.
+pub spec fn is_younger_wood_dry_no_sooner(yard: Yard, name: Text, date: Date) -> Bool {
+  batch = yard.batches.by_name.get(name) else return false
+  yard.ledger.stock(name) == 0 or every origin in origins_of(yard, name) {
+    if origin.split_on > batch.split_on and origin.dry_on is some(dry_on) {
+      every day: Date {
+        if day >= date and batch.is_dry(day) { day >= dry_on }
+      }
+    }
+  }
+}
+
+pub spec fn hurries_younger_wood(yard: Yard, batch: Batch, months: Months, date: Date) -> Bool {
+  yard.ledger.stock(batch.name) > 0 and any origin in origins_of(yard, batch.name) {
+    origin.split_on > batch.split_on
+      and origin.dry_on is some(dry_on)
+      and date < dry_on
+      and batch.split_on.plus_months(months) is some(counted_on)
+      and counted_on < dry_on
+  }
+}
+
+// A batch can have any months that hurry no younger wood in it, and any factor by which its bags,
+// as they're counted now, still hold the same wood.
+pub spec fn is_settable(yard: Yard, name: Text, figure: Figure, date: Date) -> Bool {
   batch = yard.batches.by_name.get(name) else return false
   if yard.logs.has(name) { return false }
+  if figure is :drying(months) { return not hurries_younger_wood(yard, batch, months, date) }
   :factor(:bags(litres), factor) = figure else return true
   wood = yard.ledger.held(Pile { name, measure: :bags(litres) })
   wood.units * factor.units == wood.units * (batch.figures.factors.get(:bags(litres)) else 0).units

@@ -46,6 +46,10 @@ pub data PlainYard {
   months: Map<Wood, Int> = Map(),
   logs: Map<Text, Text> = Map(),
   batches: Map<Text, PlainBatch> = Map(),
+  // The wood of each splitting, by the name of its first batch: where it is now, unless it's known
+  // to be gone, and when it was to be dry just before it was joined.
+  kept_in: Map<Text, Text> = Map(),
+  was_dry_on: Map<Text, Date> = Map(),
   piles: Map<(Text, Form), Int> = Map(),
   orders: Map<Text, PlainOrder> = Map(),
   bought: Int = 0,
@@ -107,6 +111,11 @@ fn PlainYard.apply(edit self, step: Step, date: Date) {
     :own_drying(name, months) => {
       need(@batches.has(name))
       @batches[name].months = months
+      for wood, batch in @kept_in {
+        if batch == name and @batches[wood].split_on > @batches[name].split_on {
+          need(@was_dry_on[wood] <= max(date, @batches[name].dry_on() else date))
+        }
+      }
     }
     :buy(logs, species, amount) => {
       need(not @logs.has(logs) and not @batches.has(logs))
@@ -120,6 +129,7 @@ fn PlainYard.apply(edit self, step: Step, date: Date) {
       factors = @factors.get(wood) else Map()
       @batches[name] = PlainBatch { wood, split_on: date, factors, months: @months.get(wood) }
       @change(logs, name, change, date, "splitting")
+      @kept_in[name] = name
     }
     :move(name, change) => {
       need(@batches.has(name))
@@ -135,6 +145,12 @@ fn PlainYard.apply(edit self, step: Step, date: Date) {
         wood = @held(from, form)
         @remove(from, form, wood)
         @piles.get_or_insert((onto, form), 0) += wood
+      }
+
+      for wood, edit batch in @kept_in {
+        if batch != from { continue }
+        batch = onto
+        if gone.dry_on() is some(day) { _ = @was_dry_on.get_or_insert(wood, day) }
       }
     }
     :measure(name, found, form, reason) => {
@@ -169,6 +185,11 @@ fn PlainYard.apply(edit self, step: Step, date: Date) {
       need(@orders.get(name) is some(order) and order.due > 0)
       @orders[name].due = 0
     }
+  }
+
+  if step is :measure(name, _, _, _) | :lose(name, _, _) | :deliver(_, _, name, _)
+      and @stock(name) == 0 {
+    @kept_in.retain((_, batch) => batch != name)
   }
 }
 

@@ -1,6 +1,6 @@
 // The state of the yard, and what each entry of the book does to it.
 import time { Date }
-import ./batches { Batch, Batches, Figure, Kind, SplitDate }
+import ./batches { Batch, Batches, Figure, Kind, Months, SplitDate }
 import ./effects
 import ./entries { Delivery, Entry, Join, Move, Source, Split, Subject, Target }
 import ./ledger { Ledger, Occasion, Pile }
@@ -8,11 +8,17 @@ import ./measures { Amount, Factor, Measure, Solid, from_solid, solid_text, to_s
 import ./orders { Order }
 import ./words { Quantity, mistake }
 
+// The wood of one splitting, in whichever batch it is now. `dry_on` is the day on which it was to
+// be dry just before it was first joined with drying months, and is none until then.
+pub data Origin { split_on: SplitDate, dry_on: Date? = none }
+
 pub type Yard {
   // The species of each lot of logs that was bought.
   pub readonly logs: Map<Text, Text> = Map(),
   pub readonly batches: Batches = Batches.new(),
   pub readonly ledger: Ledger = Ledger.new(),
+  // What's gone into each batch since it was last empty. The book can't tell which of it has left.
+  pub readonly origins: Map<Text, List<Origin>> = Map(),
   // In the order in which they were placed.
   pub readonly orders: Map<Text, Order> = Map(),
 }
@@ -41,18 +47,25 @@ pub fn Yard.apply(edit self, entry: Entry) {
     effects.is_dry_no_sooner(old self, self, join, entry.date)
   }
 
+  // Nor do a batch's own months, if they count from before that wood was split.
+  claim if succeeds and entry.action is :figure(:batch(name), :drying(_)) {
+    effects.is_younger_wood_dry_no_sooner(self, name, entry.date)
+  }
+
   // Each entry changes the piles by just what it says, converted by their own batch's factors.
   claim if succeeds { effects.is_applied(old self, self, entry) } by { cases entry.action }
 
-  // It changes no species, no figures and no orders but those that it's about.
+  // It changes no species, figures, origins or orders but those that it's about.
   claim if succeeds { effects.are_logs_kept(old self, self, entry.action) }
   claim if succeeds { effects.are_batches_kept(old self, self, entry.action) }
+  claim if succeeds { effects.are_origins_kept(old self, self, entry) }
   claim if succeeds { effects.are_standards_kept(old self, self, entry.action) }
   claim if succeeds { effects.are_orders_kept(old self, self, entry.action) }
 
-  // A batch's own figure is refused just if it would put other wood in a bag that's been filled.
+  // A batch's own figure is refused just if it would put other wood in a bag that's been filled, or
+  // pass younger wood off as dry.
   claim if entry.action is :figure(:batch(name), figure) {
-    succeeds == effects.is_settable(old self, name, figure)
+    succeeds == effects.is_settable(old self, name, figure, entry.date)
   }
 
   // A join, a delivery or a measurement that's in order isn't refused.
@@ -69,7 +82,7 @@ pub fn Yard.apply(edit self, entry: Entry) {
   }
 
   match entry.action {
-    :figure(subject, figure) => @set_figure(subject, figure)
+    :figure(subject, figure) => @set_figure(subject, figure, entry.date)
     :buy(logs, species, solid) => @buy(logs, species, to_solid(solid, 1))
     :split(split) => @split(split, entry.date)
     :move(move) => @move(move, entry.date)
@@ -123,7 +136,11 @@ fn Yard.check_name_is_free(self, name: Str) {
   if @logs.has(name) or @batches.by_name.has(name) { fail mistake("the name {name} is taken") }
 }
 
-fn Yard.set_figure(edit self, subject: Subject, figure: Figure) {
+fn Yard.set_figure(edit self, subject: Subject, figure: Figure, date: Date) {
+  claim if succeeds and subject is :batch(name) and figure is :drying(_) {
+    effects.is_younger_wood_dry_no_sooner(self, name, date)
+  }
+
   match subject {
     :kind(kind) => @batches.set_standard(kind, figure)
     :batch(name) => {
@@ -134,10 +151,28 @@ fn Yard.set_figure(edit self, subject: Subject, figure: Figure) {
         fail mistake("{name} has such bags filled, and a new factor would change their count")
       }
 
+      if figure is :drying(months) { @check_own_months(batch, months, date) }
       @batches.set_own(name, figure)
     }
   }
 }
+
+// A batch's months count from its own day of splitting, so they say nothing of younger wood in it.
+fn Yard.check_own_months(self, batch: Batch, months: Months, date: Date) {
+  claim fails == effects.hurries_younger_wood(self, batch, months, date)
+
+  younger = @origins[batch.name].filter(origin => origin.split_on > batch.split_on)
+  dry_on = younger.filter_map(origin => origin.dry_on).max() else return
+  counted_on = batch.split_on.plus_months(months) else panic("that's before the calendar ends")
+  if dry_on > date and dry_on > counted_on and @has_wood(batch.name) {
+    fail mistake(
+      "{batch.name} has taken in wood that was split later and isn't dry until {dry_on}, "
+        + "but these months would count it as dry sooner"
+    )
+  }
+}
+
+fn Yard.has_wood(self, name: Str) -> Bool { not @ledger.measures_of(name).is_empty() }
 
 fn Yard.buy(edit self, logs: Str, species: Str, wood: Solid) {
   @check_name_is_free(logs)
@@ -153,6 +188,7 @@ fn Yard.split(edit self, split: Split, date: Date) {
   split_on = SplitDate.of(date) else fail mistake("wood has to be split before the year 9900")
   @check_name_is_free(split.batch)
   @batches.start(split.batch, Kind { species, length: split.length }, split_on)
+  @origins[split.batch] = [Origin { split_on }]
   occasion = Occasion { date, activity: :splitting, reason: split.reason }
   @transfer(split.logs, split.source, split.batch, split.target, occasion)
 }
@@ -172,6 +208,7 @@ fn Yard.join(edit self, join: Join, date: Date) {
   measures = @ledger.measures_of(join.source)
   check_can_join(source, target, measures)
   check_dries_in_time(source, target, date)
+  @hand_over_origins(join, source.dry_on())
   for at, measure in measures {
     invariant @ledger.in_yard() == (old @ledger).in_yard()
     invariant every name: Text {
@@ -189,6 +226,15 @@ fn Yard.join(edit self, join: Join, date: Date) {
 
     @ledger.hand_over(Pile { name: join.source, measure }, join.target)
   }
+}
+
+// `dry_on` is the source's. This has to come before its wood is moved.
+fn Yard.hand_over_origins(edit self, join: Join, dry_on: Date?) {
+  moved =
+    @origins[join.source].map(origin => Origin { ..origin, dry_on: origin.dry_on else dry_on })
+  @origins[join.source] = []
+  if not @has_wood(join.target) { @origins[join.target].clear() }
+  @origins[join.target].append(moved)
 }
 
 // `measures` are those in which the source has wood.
