@@ -6,10 +6,6 @@ Each has the answer that the program gives today.
 - **Which dry day has wood that came through several joins?** The one that it had just before its first
   join, or if it had no months then, just before the first at which it had some. So B2's wood, joined
   into B1 and then into B0, is held to B2's day, even if B1's was sooner or later.
-- **Should wet wood be joined into a batch that's dry sooner?** It's refused, though the ticket for
-  `join` doesn't list that refusal. B1 keeps its day of splitting and its drying months, so B2's wet wood
-  would go to orders for dry wood, against rule 3. Join the drier batch into the wetter one, or wait
-  until both are dry. The other way to keep the rule would be for a join to put off B1's dry day.
 
 ## Rules that must always hold
 1. Restacking, bagging, splitting or measuring never gives me more wood than I had.
@@ -35,6 +31,7 @@ Each has the answer that the program gives today.
 15. Joining neither makes nor loses any solid volume, and changes no third batch.
 16. A book with no `join` gets the same reports as it did before there was such an entry.
 17. Joined wood never counts as dry sooner because of months that are counted from before it was split.
+18. Wet wood is never joined into a batch that's dry sooner. That join is refused.
 
 ## Other rules
 - Entries count in date order, and those of one day as they were written. But a factor or drying time
