@@ -981,3 +981,28 @@ test "a batch that took in older wood can have fewer months" with scenarios {
       == CommandResult { stdout: "Added line 7: 2026-07-01 drying B2 4 months\n" }
   })
 }
+
+const one_stack = """
+  2026-01-01 factor birch 50cm stacked 0.70
+  2026-01-01 drying birch 50cm 6 months
+  2026-01-01 buy L1 birch 50 solid
+  2026-03-15 split L1 10 solid into B1 50cm 13.5 stacked because sawdust
+
+  """
+
+test "a figure for a batch with a length after it is refused" with scenarios {
+  (entry, form) = each(
+    ("2026-03-15 drying B1 50cm 12 months", "drying B1 12 months"),
+    ("2026-03-16 factor B1 50cm stacked 0.6", "factor B1 stacked 0.6"),
+  )
+  reason = "B1 is a batch, and not a species, so leave out the length. Write: {form}\n"
+  with_book(one_stack, () => {
+    expect run_command("yard add {entry}")
+      == CommandResult { exit_code: 1, stderr: "firewood: not added: {reason}" }
+    expect read_file("yard") == one_stack
+
+    write_file("yard", one_stack + entry)
+    expect run_command("yard stock --on 2026-03-16")
+      == CommandResult { exit_code: 1, stderr: "firewood: yard, line 5: {reason}" }
+  })
+}
