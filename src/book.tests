@@ -59,3 +59,41 @@ test "a batch that lacked a factor takes the first of two that are entered that 
     .yard_on(new_year)
   expect yard.batches.by_name["B1"].factor(:stacked) == 0.7
 }
+
+table Name | text: Str {
+  plain    | "B1"
+  lower    | "b1"
+  species  | "Mänd"
+}
+
+type Day = Int where 1 <= it <= 3
+
+// The figure, the splitting and a second purchase come on any days, and are written in any order.
+test "a figure that names a batch is for it, or for a species that's bought, or is refused" (
+  batch: Name,
+  named: Name,
+  bought: Name?,
+  days: (Day, Day, Day),
+  is_reversed: Bool,
+) {
+  (verb, figure) = each(("drying", "12 months"), ("factor", "loose 0.4"), ("factor", "bag40 0.02"))
+  var lines = [
+    "2026-01-01 buy L1 birch 5 solid",
+    "2026-03-0{days.0} split L1 5 solid into {batch.text} 50cm loose",
+    "2026-03-0{days.1} {verb} {named.text} {each("50cm", "30cm")} {figure}",
+    "2026-03-0{days.2} buy L2 {bought?.text else "alder"} 5 solid",
+  ]
+  if is_reversed { lines.reverse() }
+  book = Book.parse(lines.join("\n"))
+
+  // A species is the same in any case, but a batch's name isn't.
+  is_bought = bought is some(logs) and (logs == :species) == (named == :species)
+  if named != batch or is_bought {
+    expect book.yard_on(new_year).batches.standards.size == 1
+    return
+  }
+
+  expect book.yard_on(new_year) fails BadLine { line, message }
+    and line == (if is_reversed { 2 } else { 3 })
+    and message.ends_with("Write: {verb} {batch.text} {figure}")
+}
