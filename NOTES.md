@@ -6,6 +6,9 @@ Each has the answer that the program gives today.
 - **Which dry day has wood that came through several joins?** The one that it had just before its first
   join, or if it had no months then, just before the first at which it had some. So B2's wood, joined
   into B1 and then into B0, is held to B2's day, even if B1's was sooner or later.
+- **Is `drying B1 50cm 12 months` refused if it's dated before the day that B1 is split?** Yes, since it
+  would do nothing for B1 then either. So if that line is in the book first, `split … into B1` is refused
+  until it's mended. A purchase of that species on any day, even a later one, allows the figure.
 
 ## Rules that must always hold
 1. Restacking, bagging, splitting or measuring never gives me more wood than I had.
@@ -29,7 +32,8 @@ Each has the answer that the program gives today.
 13. The plan counts no wood and no log twice, and borrows no figure.
 14. `plan` never changes my book.
 15. Joining neither makes nor loses any solid volume, and changes no third batch.
-16. A book with no `join` gets the same reports as it did before there was such an entry.
+16. A book with no `join` gets the same reports as it did before there was such an entry, unless it
+    names a batch as a figure's species, which is now a mistake.
 17. Joined wood never counts as dry sooner because of months that are counted from before it was split.
 18. Wet wood is never joined into a batch that's dry sooner. That join is refused.
 
@@ -58,7 +62,7 @@ Each has the answer that the program gives today.
 - Joined wood counts as being in its batch until that batch is empty or is joined into another, since
   the book can't tell which wood was delivered or lost. After that it's no reason to refuse months.
 - Names of logs, batches and orders are single words, are case-sensitive and are never reused. A
-  species is a single word in any case.
+  species is a single word in any case. So only `B1`, and not `b1`, is spelled as the batch B1's name.
 - Bags are whole, and each is filled from one batch. Wood that fills no bag stays where it was.
 - Amounts are shown rounded down, so a batch is listed with 0.000 until its last fraction of a litre
   is measured away or written off.

@@ -1,6 +1,6 @@
 // The yard book: a text with an entry on each line, from which all else is worked out.
 import time { Date }
-import ./batches { Kind }
+import ./batches { Figure, Kind }
 import ./entries { Entry }
 import ./ledger { Difference }
 import ./measures { Measure }
@@ -8,9 +8,12 @@ import ./yard { Yard }
 
 pub data BadLine { line: Int, message: Text }
 
-data Line { number: Int, entry: Entry, opens_day: Bool = false }
+// `mistake` is one that only the whole book shows. Like any other, it stops no earlier day's
+// report.
+data Line { number: Int, entry: Entry, opens_day: Bool = false, mistake: Text? = none }
 
 fn Line.apply_to(self, edit yard: Yard) {
+  if @mistake is some(message) { fail BadLine { line: @number, message } }
   yard.apply(@entry) catch e { fail BadLine { line: @number, message: e.message } }
 }
 
@@ -25,8 +28,34 @@ pub fn Book.parse(text: Str) -> Book {
     if parsed is some(entry) { lines.push(Line { number, entry }) }
   }
 
+  mark_batches_named_as_species(edit lines)
   put_in_order(edit lines)
   Book { lines }
+}
+
+// `drying B1 50cm 12 months` reads as a figure for a new species, and would leave B1 as it was. The
+// yard can't tell, since the figure may count before B1 is split, or before such logs are bought.
+fn mark_batches_named_as_species(edit lines: List<Line>) {
+  var batch_names = Set<Text>(), bought = Set<Text>()
+  for line in lines {
+    if line.entry.action is :split(split) { _ = batch_names.add(split.batch) }
+    if line.entry.action is :buy(_, species, _) { _ = bought.add(species) }
+  }
+
+  for edit line in lines {
+    :figure(:kind(kind, name), figure) = line.entry.action else continue
+    if batch_names.has(name) and not bought.has(kind.species) {
+      line.mistake = "{name} is a batch, and not a species, so leave out the length. "
+        + "Write: {own_entry(name, figure)}"
+    }
+  }
+}
+
+fn own_entry(batch: Str, figure: Figure) -> Text {
+  match figure {
+    :factor(measure, factor) => "factor {batch} {measure} {factor.text().without_trailing_zeros()}"
+    :drying(months) => "drying {batch} {months} months"
+  }
 }
 
 // Entries count by date, and then as they were written. But a figure that its species and length
@@ -38,7 +67,7 @@ fn put_in_order(edit lines: List<Line>) {
   // A drying time has no measure.
   var given = Set<(Kind, Measure?)>()
   for edit line in lines {
-    :figure(:kind(kind), figure) = line.entry.action else continue
+    :figure(:kind(kind, _), figure) = line.entry.action else continue
     measure: Measure? = if figure is :factor(packing, _) { packing } else { none }
     line.opens_day = given.add((kind, measure))
   }

@@ -97,3 +97,13 @@ test "a figure that names a batch is for it, or for a species that's bought, or 
     and line == (if is_reversed { 2 } else { 3 })
     and message.ends_with("Write: {verb} {batch.text} {figure}")
 }
+
+test "a figure that names a batch as its species stops no report for an earlier day" {
+  book = Book.parse("""
+    2026-03-01 buy L1 birch 7 solid
+    2026-03-01 split L1 all solid into B1 50cm stacked
+    2027-01-02 drying B1 50cm 12 months
+    """)
+  expect book.yard_on(new_year).ledger.in_yard() == 7
+  expect book.check(1) fails BadLine { line: 3, .. }
+}

@@ -55,7 +55,7 @@ pub spec fn are_batches_kept(before: Yard, after: Yard, action: Action) -> Bool 
       and now.split_on == batch.split_on
       and match action {
         :figure(:batch(own), figure) if own == name => is_set(batch.figures, now.figures, figure)
-        :figure(:kind(kind), figure) if kind == batch.kind and batch.figures.lacks(figure) =>
+        :figure(:kind(kind, _), figure) if kind == batch.kind and batch.figures.lacks(figure) =>
           is_set(batch.figures, now.figures, figure)
         else => identical(now, batch)
       }
@@ -122,7 +122,7 @@ spec fn standard(yard: Yard, kind: Kind) -> Figures {
 
 pub spec fn are_standards_kept(before: Yard, after: Yard, action: Action) -> Bool {
   every kind: Kind {
-    if action is :figure(:kind(named), figure) and named == kind {
+    if action is :figure(:kind(named, _), figure) and named == kind {
       is_set(standard(before, kind), standard(after, kind), figure)
     } else {
       identical(standard(after, kind), standard(before, kind))

@@ -6,8 +6,8 @@ import ./measures { Entered, Measure }
 import ./orders { Order }
 import ./words { Quantity, Words, mistake }
 
-// What a factor or a drying time is given for.
-pub type Subject = kind(Kind) | batch(Text)
+// What a factor or a drying time is given for. `spelled` is the species as it was written.
+pub type Subject = kind(Kind, spelled: Text) | batch(Text)
 
 // The wood that's taken from a pile. `as_needed` is just enough to make what it goes into.
 pub type Portion = amount(Entered) | all | as_needed
@@ -113,7 +113,8 @@ fn read_kind(edit words: Words) -> Kind {
 // Two words follow the subject, so there's a length if more than three are left.
 fn read_subject(edit words: Words) -> Subject {
   if words.left() <= 3 { return :batch(words.name("a species or a batch")) }
-  :kind(read_kind(edit words))
+  spelled: Text = words.peek() else panic("there are words left")
+  :kind(read_kind(edit words), spelled)
 }
 
 fn read_purchase(edit words: Words) -> Action {

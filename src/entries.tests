@@ -13,9 +13,10 @@ test "blank lines and comments aren't entries" {
 
 test "a figure is for a species and length, or for a batch" {
   pine = Kind { species: "mänd", length: 50 }
-  expect action_of("factor MÄND 50cm loose 0,4") == :figure(:kind(pine), :factor(:loose, 0.4))
+  expect action_of("factor MÄND 50cm loose 0,4")
+    == :figure(:kind(pine, "MÄND"), :factor(:loose, 0.4))
   expect action_of("factor B1 bag40 0.026") == :figure(:batch("B1"), :factor(:bags(40), 0.026))
-  expect action_of("drying mänd 50cm 9 months") == :figure(:kind(pine), :drying(9))
+  expect action_of("drying mänd 50cm 9 months") == :figure(:kind(pine, "mänd"), :drying(9))
   expect action_of("drying B1 1 month") == :figure(:batch("B1"), :drying(1))
 }
 

@@ -142,7 +142,7 @@ fn Yard.set_figure(edit self, subject: Subject, figure: Figure, date: Date) {
   }
 
   match subject {
-    :kind(kind) => @batches.set_standard(kind, figure)
+    :kind(kind, _) => @batches.set_standard(kind, figure)
     :batch(name) => {
       batch = @batch(name)
       if figure is :factor(:bags(litres), factor)
