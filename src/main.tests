@@ -1006,3 +1006,31 @@ test "a figure for a batch with a length after it is refused" with scenarios {
       == CommandResult { exit_code: 1, stderr: "firewood: yard, line 5: {reason}" }
   })
 }
+
+test "add says when a batch's own factor resizes its stack" with scenarios {
+  with_book(one_stack, () => {
+    expect run_command("yard add 2026-03-16 factor B1 stacked 0.63") == CommandResult {
+      stdout: """
+        Added line 5: 2026-03-16 factor B1 stacked 0.63
+        B1's 13.500 stacked now count as 15.000 stacked. If you measured that wood, measure it again
+
+        """,
+    }
+
+    expect run_command("yard losses --on 2026-03-16").stdout.contains("In the yard         49.450")
+  })
+}
+
+test "add says no more of a factor that resizes nothing that's shown" with scenarios {
+  (earlier, entry) = each(
+    ("", "factor B1 stacked 0.7"),
+    ("", "factor birch 50cm stacked 0.63"),
+    ("factor B1 loose 0.4", "factor B1 loose 0.5"),
+    ("move B1 all stacked into loose", "factor B1 loose 0.5"),
+    ("measure B1 0.001 stacked", "factor B1 stacked 0.63"),
+  )
+  with_book(one_stack + (if earlier == "" { "" } else { "2026-03-16 {earlier}" }) + "\n", () => {
+    expect run_command("yard add 2026-03-16 {entry}")
+      == CommandResult { stdout: "Added line 6: 2026-03-16 {entry}\n" }
+  })
+}
