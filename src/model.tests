@@ -246,6 +246,37 @@ test "no entry makes joined wood dry early by months from before it was split" (
   }
 }
 
+// Returns the amount that `stock` shows under "Kept as" for this batch and measure.
+fn shown_as(text: Str, date: Date, name: Str, form: Form) -> Text? {
+  rows = table_of(stock.report(Book.parse(text).yard_on(date), date, :solid).text, "Batch")
+  kept = (try rows.first_where(row => row[0] == name))[5]
+  Text(try kept.split_text(", ").first_where(pile => pile.ends_with(" {form.name}")))
+}
+
+// This doesn't rest on the model: what `add` says is compared with `stock` before and after it.
+test "add tells of a batch's own factor just when it changes an amount in stock" (seed: u32) {
+  set_time_limit(120s)
+  var dice = Dice(seed)
+  books = random_books(edit dice)
+  for name, batch in books.yard.batches {
+    for form in [Form.stacked, :loose, :bag40, :bag500] {
+      date = dice.pick([batch.split_on, dice.day(batch.split_on, 60), books.last_day])
+      line = Dated { date, step: :own_factor(name, form, dice.factor(form)) }.line()
+      added = adding.add(books.text, line) catch _ { continue }
+      told = match (
+        shown_as(books.text, date, name, form),
+        shown_as(added.book, date, name, form),
+      ) {
+        (some(was), some(now)) if was != now =>
+          "{name}'s {was} now count as {now}. If you measured that wood, measure it again\n"
+        else => ""
+      }
+
+      expect added.receipt == "Added line {books.entries.size + 1}: {line}\n{told}"
+    }
+  }
+}
+
 // A report that says nothing about a missing factor mustn't have needed it.
 fn Books.expect_told(self, make: fn(Yard, Date) -> Report) {
   yard = Book.parse(@text).yard_on(@last_day)
