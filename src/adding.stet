@@ -1,7 +1,7 @@
 // Adds an entry to the text of a book, if the whole book still holds with it.
 import time { Date }
 import unicode
-import ./book { Book, Effect }
+import ./book { Book, Effect, Resizing }
 import ./measures { solid_text }
 
 pub data NotAdded { message: Text }
@@ -56,6 +56,12 @@ fn effect_text(effect: Effect) -> Text {
 
   for surplus in effect.surpluses {
     text.add("That's {solid_text(surplus.wood)} solid m³ above the book, and isn't added to it\n")
+  }
+
+  if effect.resizing is some(Resizing { pile, before, after }) {
+    (was, now) = (pile.measure.figure(before), pile.measure.figure(after))
+    text.add("{pile.name}'s {was} {pile.measure} now count as {now} {pile.measure}. ")
+    text.add("If you measured that wood, measure it again\n")
   }
 
   text

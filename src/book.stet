@@ -2,8 +2,8 @@
 import time { Date }
 import ./batches { Figure, Kind }
 import ./entries { Entry }
-import ./ledger { Difference }
-import ./measures { Measure }
+import ./ledger { Difference, Pile }
+import ./measures { Amount, Measure, from_solid }
 import ./yard { Yard }
 
 pub data BadLine { line: Int, message: Text }
@@ -91,14 +91,32 @@ pub fn Book.first_line_after(self, date: Date) -> Int? {
   @lines.first_where(line => line.entry.date > date)?.number
 }
 
-// What one entry found to be missing, or over.
-pub data Effect { losses: List<Difference> = [], surpluses: List<Difference> = [] }
+// A pile that has the same wood as before, but is shown as another amount.
+pub data Resizing { pile: Pile, before: Amount, after: Amount }
+
+// What one entry found to be missing or over, and what it resized.
+pub data Effect {
+  losses: List<Difference> = [],
+  surpluses: List<Difference> = [],
+  resizing: Resizing? = none,
+}
+
+// Returns what this entry would resize, if it's a batch's own factor and were to be applied next.
+fn resizing_by(entry: Entry, yard: Yard) -> Resizing? {
+  :figure(:batch(name), :factor(measure, factor)) = entry.action else return none
+  pile = Pile { name, measure }
+  wood = yard.ledger.held(pile)
+  before = try (try yard.batches.by_name.get(name)).convert(wood, measure)
+  after = from_solid(wood, measure, factor)
+  if after == before { none } else { Resizing { pile, before, after } }
+}
 
 // Checks every entry, whatever its date, and returns the effect of the one on this line.
 pub fn Book.check(self, number: Int) -> Effect {
   var yard = Yard.new(), effect = Effect {}
   for line in @lines {
     (losses, surpluses) = (yard.ledger.losses.size, yard.ledger.surpluses.size)
+    if line.number == number { effect.resizing = resizing_by(line.entry, yard) }
     line.apply_to(edit yard)
     if line.number == number {
       effect.losses.extend(yard.ledger.losses[losses..])
