@@ -1034,3 +1034,12 @@ test "add says no more of a factor that resizes nothing that's shown" with scena
       == CommandResult { stdout: "Added line 6: 2026-03-16 {entry}\n" }
   })
 }
+
+test "add says so when a mistyped name starts a new book" with scenarios {
+  entry = "2026-09-25 order Jaan birch 50cm 5 loose dry"
+  with_book(one_stack, () => {
+    expect run_command("yrad.txt add {entry}")
+      == CommandResult { stdout: "Added line 1: {entry}\nStarted a new book: yrad.txt\n" }
+    expect read_file("yrad.txt") == "{entry}\n" and read_file("yard") == one_stack
+  })
+}
