@@ -1043,3 +1043,36 @@ test "add says so when a mistyped name starts a new book" with scenarios {
     expect read_file("yrad.txt") == "{entry}\n" and read_file("yard") == one_stack
   })
 }
+
+// Only "yard" is there at first, and it's empty.
+table BookName | typed: Str {
+  empty        | "yard"
+  mistyped     | "yrad"
+  dotted       | "./yrad"
+  spaced       | "my yard's õu.txt"
+}
+
+test "add says that it started a book just when it created the file" (adds: [(BookName, Bool); 4])
+    with scenarios {
+  with_book("", () => {
+    for at, (name, is_sound) in adds {
+      file = name.typed.trim_prefix("./")
+      was_missing = read_file(file) is none
+      entry = if is_sound { "buy L{at} birch 1 solid" } else { "cancel Nobody" }
+      result = run_command(shlex.join([name.typed, "add", "2026-03-01 {entry}"]))
+      is_created = was_missing and read_file(file) is not none
+      expect is_created == (was_missing and is_sound)
+      expect (result.stdout.cut('\n').1 else "")
+        == if is_created { "Started a new book: {name.typed}\n" } else { "" }
+    }
+  })
+}
+
+test "two adds that would each start the book act as if one ran after the other" with scenarios {
+  with_book("", () => {
+    check_concurrent(
+      "new add 2026-03-01 buy L1 ash 1 solid",
+      "new add 2026-03-01 buy L2 ash 1 solid",
+    )
+  })
+}
