@@ -36,7 +36,8 @@ Each has the answer that the program gives today.
     names a batch as a figure's species, which is now a mistake.
 17. Joined wood never counts as dry sooner because of months that are counted from before it was split.
 18. Wet wood is never joined into a batch that's dry sooner. That join is refused.
-19. `add` tells me whenever a batch's own factor resizes the wood that it keeps that day.
+19. `add` tells me whenever it starts a book, or a batch's own factor resizes the wood that it keeps
+    that day.
 
 ## Other rules
 - Entries count in date order, and those of one day as they were written. But a factor or drying time

@@ -83,13 +83,15 @@ fn print_report<E>(path: Path, on: Date?, make: fn(Yard, Date) -> Report fails E
   if report.gaps.is_empty() { 0 } else { incomplete }
 }
 
-fn add_entry(path: Path, entry: Str) {
+fn add_entry(file: cli.File, entry: Str) {
+  path = file.path()
   line = adding.dated(entry, today)
   var receipt = ""
   io.update(path, saved => {
     text = (saved else []).utf8() else fail io.error(path, :not_utf8)
     added = adding.add(text, line)
     receipt = added.receipt
+    if saved is none { receipt.add("Started a new book: {file.text()}\n") }
     added.book.into_bytes()
   })
 
@@ -102,15 +104,16 @@ fn print_forms() {
   io.write_stdout(forms + "\nMEASURE is stacked, loose or a bag size such as bag40.\n")
 }
 
-fn run(path: Path, command: Command) -> u8 {
+fn run(file: cli.File, command: Command) -> u8 {
   // Only `add` changes the book, and only by one `io.update`, which saves it whole or not at all.
   claim never uses files except [io.read_text, io.update, today]
   claim if command is :add(_) { io.update.calls.size <= 1 } else { io.update never called }
 
+  path = file.path()
   match command {
     :add(options) => {
       words = options.words()
-      if words.is_empty() { print_forms() } else { add_entry(path, words.join(" ")) }
+      if words.is_empty() { print_forms() } else { add_entry(file, words.join(" ")) }
       0
     }
     :stock(options) =>
@@ -125,7 +128,7 @@ fn run(path: Path, command: Command) -> u8 {
 
 fn main() -> u8 {
   options = cli.read<Options>("firewood") catch e { return cli.report(e) }
-  run(options.book.path(), options.command) catch failure {
+  run(options.book, options.command) catch failure {
     (code, message) = match failure {
       BadLine(bad) => (refused, "{options.book.text()}, line {bad.line}: {bad.message}")
       NotAdded(e) => (refused, "not added: {e.message}")

@@ -137,8 +137,10 @@ test "every loss has a line, however small, and the balance adds up" with scenar
 
 test "the first entry starts a book, and one with no date is for today" with scenarios {
   with_book("", () => {
-    expect run_command("new add buy L1 mänd 2,5 solid")
-      == CommandResult { stdout: "Added line 1: {today()} buy L1 mänd 2,5 solid\n" }
+    expect run_command("new add buy L1 mänd 2,5 solid") == CommandResult {
+      stdout: "Added line 1: {today()} buy L1 mänd 2,5 solid\nStarted a new book: new\n",
+    }
+
     expect read_file("new") == "{today()} buy L1 mänd 2,5 solid\n"
   })
 }
@@ -530,7 +532,8 @@ test "a command that names its day does the same whatever TZ is" with scenarios 
   with_book("", () => {
     for command in commands {
       (usual, other) = (run_command("usual {command}"), run_command("{setting} other {command}"))
-      expect other == usual and read_file("other") == read_file("usual")
+      expect other == CommandResult { ..usual, stdout: usual.stdout.replace(": usual", ": other") }
+      expect read_file("other") == read_file("usual")
     }
   })
 }
