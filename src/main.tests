@@ -1079,3 +1079,24 @@ test "two adds that would each start the book act as if one ran after the other"
     )
   })
 }
+
+test "a reason that's only a no-break space is refused, as plain spaces are" with scenarios {
+  entry = "2026-04-01 " + each(
+    "measure B1 12.5 stacked",
+    "lose B1 1 stacked",
+    "move B1 all stacked into 13 stacked",
+    "split L1 1 solid into B2 50cm 1 stacked",
+  )
+  pasted = "{entry} because \u{a0}# ask Jaan"
+  with_book(one_stack, () => {
+    result = run_command("yard add '{pasted}'")
+    expect result.exit_code == 1 and result.stderr.contains("expected a reason")
+    expect result == run_command("yard add '{entry} because  # ask Jaan'")
+    expect read_file("yard") == one_stack
+
+    write_file("yard", one_stack + pasted)
+    report = run_command("yard losses --on 2026-04-01")
+    expect report.exit_code == 1 and report.stdout == ""
+    expect report.stderr.starts_with("firewood: yard, line 5: expected a reason")
+  })
+}
