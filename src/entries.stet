@@ -2,6 +2,7 @@
 import time { Date }
 import unicode
 import ./batches { Centimetres, Figure, Kind }
+import ./ledger { Reason }
 import ./measures { Entered, Measure }
 import ./orders { Order }
 import ./words { Quantity, Words, mistake }
@@ -22,11 +23,11 @@ pub data Split {
   batch: Text,
   length: Centimetres,
   target: Target,
-  reason: Text?,
+  reason: Reason?,
 }
 
 // Restacking, bagging or throwing loose.
-pub data Move { batch: Text, source: Source, target: Target, reason: Text? }
+pub data Move { batch: Text, source: Source, target: Target, reason: Reason? }
 
 // All the wood of the batch `source` becomes that of the batch `target`.
 pub data Join { source: Text, target: Text }
@@ -40,8 +41,8 @@ pub type Action =
   | split(Split)
   | move(Move)
   | join(Join)
-  | measure(name: Text, found: Quantity, reason: Text?)
-  | lose(name: Text, source: Source, reason: Text)
+  | measure(name: Text, found: Quantity, reason: Reason?)
+  | lose(name: Text, source: Source, reason: Reason)
   | order(name: Text, Order)
   | deliver(Delivery)
   | cancel(order: Text)

@@ -12,8 +12,11 @@ pub table Activity | text: Str {
   writing_off      | "written off"
 }
 
+// A loss is explained only by more than white space, of whatever kind.
+pub type Reason = Text where not it.is_blank()
+
 // When and how a difference came to light. A loss with no reason is unexplained.
-pub data Occasion { date: Date, activity: Activity, reason: Text? }
+pub data Occasion { date: Date, activity: Activity, reason: Reason? }
 pub data Difference { pile: Pile, wood: Solid, occasion: Occasion }
 
 pub type Refusal = not_enough | creates_wood | too_much

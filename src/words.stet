@@ -1,6 +1,7 @@
 // Reads the words of one line of the book, from left to right.
 import time { Date }
 import ./batches { Centimetres, Months }
+import ./ledger { Reason }
 import ./measures { Amount, Entered, Factor, Measure, Ratio, max_amount }
 
 // Why an entry is refused, in words for the owner.
@@ -109,7 +110,7 @@ pub fn Words.quantity(edit self) -> Quantity {
 }
 
 // Reads the rest of the line, if it begins with "because".
-pub fn Words.reason(edit self) -> Text? {
+pub fn Words.reason(edit self) -> Reason? {
   if not @skip("because") { return none }
   if @left() == 0 { fail mistake("expected a reason, but the line ends") }
   reason = @words[@at..].join(" ")

@@ -3,7 +3,7 @@ import time { Date }
 import ./batches { Batch, Batches, Figure, Kind, Months, SplitDate }
 import ./effects
 import ./entries { Delivery, Entry, Join, Move, Source, Split, Subject, Target }
-import ./ledger { Ledger, Occasion, Pile }
+import ./ledger { Ledger, Occasion, Pile, Reason }
 import ./measures { Amount, Factor, Measure, Solid, from_solid, solid_text, to_solid }
 import ./orders { Order }
 import ./words { Quantity, mistake }
@@ -272,13 +272,13 @@ fn check_dries_in_time(source: Batch, target: Batch, date: Date) {
   }
 }
 
-fn Yard.measure(edit self, name: Str, found: Quantity, reason: Text?, date: Date) {
+fn Yard.measure(edit self, name: Str, found: Quantity, reason: Reason?, date: Date) {
   pile = Pile { name, measure: found.measure }
   wood = to_solid(found.amount, @factor(pile))
   @ledger.reconcile(pile, wood, Occasion { date, activity: :measuring, reason })
 }
 
-fn Yard.lose(edit self, name: Str, source: Source, reason: Str, date: Date) {
+fn Yard.lose(edit self, name: Str, source: Source, reason: Reason, date: Date) {
   pile = Pile { name, measure: source.measure }
   wood = @portion(name, source) else fail mistake("say how much was lost, or 'all'")
   @check_can_take(pile, wood)
