@@ -33,11 +33,12 @@ Each has the answer that the program gives today.
 14. `plan` never changes my book.
 15. Joining neither makes nor loses any solid volume, and changes no third batch.
 16. A book with no `join` gets the same reports as it did before there was such an entry, unless it
-    names a batch as a figure's species, which is now a mistake.
+    has a batch's name as a figure's species, or a reason that's only white space. Those are mistakes.
 17. Joined wood never counts as dry sooner because of months that are counted from before it was split.
 18. Wet wood is never joined into a batch that's dry sooner. That join is refused.
 19. `add` tells me whenever it starts a book, or a batch's own factor resizes the wood that it keeps
     that day.
+20. A loss is explained only if its reason has more than white space.
 
 ## Other rules
 - Entries count in date order, and those of one day as they were written. But a factor or drying time
@@ -54,6 +55,7 @@ Each has the answer that the program gives today.
   was split. For wood split in autumn, the owner can give that batch more months.
 - If a stack measures more than the book has, the surplus is listed after the losses. It's never added
   to the stock, and takes back no earlier loss.
+- In a reason, a zero-width space, joiner or byte-order mark counts as white space too.
 - A loss for which the owner gave no reason is unexplained, also at splitting.
 - Logs count neither as stock in other measures nor towards an order's date.
 - Each splitting makes a new batch, and a batch's wood moves to another only by `join`.

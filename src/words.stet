@@ -112,8 +112,8 @@ pub fn Words.quantity(edit self) -> Quantity {
 // Reads the rest of the line, if it begins with "because".
 pub fn Words.reason(edit self) -> Reason? {
   if not @skip("because") { return none }
-  if @left() == 0 { fail mistake("expected a reason, but the line ends") }
-  reason = @words[@at..].join(" ")
+  rest = @words[@at..].join(" ")
+  reason = Reason.of(rest) else fail mistake("expected a reason, but the line ends")
   @at = @words.size
   reason
 }

@@ -30,3 +30,10 @@ test "a reason runs up to the comment" {
   expect words.reason() == "rot at the bottom"
   expect words.left() == 0
 }
+
+test "a reason needs more than white space, of whatever kind" {
+  blank = each("\u{b}", "\u{85}", "\u{a0}", "\u{2003} \u{202f}", "\u{2028}", "\u{3000}", "\u{200b}")
+  var empty = Words("because {blank} # ask Mart"), padded = Words("because {blank}rot")
+  expect empty.reason() fails Mistake { message: "expected a reason, but the line ends" }
+  expect padded.reason() is some(reason) and reason.ends_with("rot")
+}
