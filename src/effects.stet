@@ -64,23 +64,32 @@ pub spec fn are_batches_kept(before: Yard, after: Yard, action: Action) -> Bool 
 
 spec fn origins_of(yard: Yard, name: Text) -> [Origin] { yard.origins.get(name) else [] }
 
-// Wood keeps its day of splitting through every join, and the first dry day that it had at one.
 pub spec fn are_origins_kept(before: Yard, after: Yard, entry: Entry) -> Bool {
-  every name: Text {
-    (had, has) = (origins_of(before, name), origins_of(after, name))
-    match entry.action {
-      :split(split) if name == split.batch =>
-        has.size == 1 and has[0].split_on == entry.date and has[0].dry_on is none
-      :join(join) if name == join.source => has.is_empty()
-      :join(join) if name == join.target => {
-        dry_on = before.batches.by_name.get(join.source)?.dry_on()
-        moved = origins_of(before, join.source)
-          .map(origin => Origin { ..origin, dry_on: origin.dry_on else dry_on })
-        has == if before.ledger.stock(name) > 0 { had + moved } else { moved }
+  match entry.action {
+    :split(split) => origins_of(after, split.batch) is [origin]
+      and origin.split_on == entry.date
+      and origin.dry_on is none
+      and every other: Text {
+        other == split.batch or after.origins.get(other) == before.origins.get(other)
       }
-      else => has == had
-    }
+    :join(join) => are_origins_joined(before, after, join)
+    else => identical(after.origins, before.origins)
   }
+}
+
+// Wood keeps its day of splitting through every join, and the first dry day that it had at one.
+pub spec fn are_origins_joined(before: Yard, after: Yard, join: Join) -> Bool {
+  source = before.batches.by_name.get(join.source) else return false
+  moved = origins_of(before, join.source)
+    .map(origin => Origin { ..origin, dry_on: origin.dry_on else source.dry_on() })
+  stayed = if before.ledger.stock(join.target) > 0 { origins_of(before, join.target) } else { [] }
+  origins_of(after, join.target) == stayed + moved
+    and origins_of(after, join.source).is_empty()
+    and every other: Text {
+      other == join.source
+        or other == join.target
+        or after.origins.get(other) == before.origins.get(other)
+    }
 }
 
 // From this day, the batch counts as dry only when all the younger wood in it is.

@@ -35,6 +35,8 @@ pub fn Yard.apply(edit self, entry: Entry) {
   claim entry.action is :buy(_, _, _) | :split(_) or every name: Text {
     (entry.action is :join(join) and name == join.target)
       or @ledger.stock(name) <= (old @ledger).stock(name)
+  } by {
+    cases entry.action
   }
 
   // Joining neither makes nor loses wood.
@@ -58,7 +60,7 @@ pub fn Yard.apply(edit self, entry: Entry) {
   // It changes no species, figures, origins or orders but those that it's about.
   claim if succeeds { effects.are_logs_kept(old self, self, entry.action) }
   claim if succeeds { effects.are_batches_kept(old self, self, entry.action) }
-  claim if succeeds { effects.are_origins_kept(old self, self, entry) }
+  claim if succeeds { effects.are_origins_kept(old self, self, entry) } by { cases entry.action }
   claim if succeeds { effects.are_standards_kept(old self, self, entry.action) }
   claim if succeeds { effects.are_orders_kept(old self, self, entry.action) }
 
@@ -137,6 +139,7 @@ fn Yard.check_name_is_free(self, name: Str) {
 }
 
 fn Yard.set_figure(edit self, subject: Subject, figure: Figure, date: Date) {
+  claim identical(@ledger, old @ledger)
   claim if succeeds and subject is :batch(name) and figure is :drying(_) {
     effects.is_younger_wood_dry_no_sooner(self, name, date)
   }
@@ -202,6 +205,10 @@ fn Yard.move(edit self, move: Move, date: Date) {
 fn Yard.join(edit self, join: Join, date: Date) {
   claim succeeds == effects.is_joinable(old self, join, date)
   claim if succeeds { effects.is_joined(old self, self, join) }
+  claim if succeeds { effects.are_origins_joined(old self, self, join) }
+  claim every name: Text {
+    name == join.target or @ledger.stock(name) <= (old @ledger).stock(name)
+  }
 
   source = @batch(join.source)
   target = @batch(join.target)
