@@ -43,3 +43,22 @@ awk 'BEGIN { for (i = 1; i < 5000; i++) print "2028-01-01 join B" i, "into B0" }
 "$PROGRAM" yard.txt stock --in loose --on 2028-01-01 > out
 grep -q '^B0 .* 44999\.000 stacked, 120000 bag40  86248\.250$' out
 grep -q '^all .* 86248\.250$' out
+
+# Wet wood is passed down a chain of 5,000 batches, into one that was split before them all.
+awk 'BEGIN {
+  print "2026-01-01 factor birch 50cm stacked 0.7"
+  print "2026-01-01 drying birch 50cm 6 months"
+  print "2026-01-01 buy L birch 35000 solid"
+  print "2026-01-01 split L 7 solid into B0 50cm stacked"
+  print "2026-01-01 drying B0 12 months"
+  for (i = 1; i < 5000; i++) print "2026-06-01 split L 7 solid into B" i, "50cm stacked"
+  for (i = 4999; i > 0; i--) print "2026-06-01 join B" i, "into B" (i - 1)
+}' > chain.txt
+
+code=0
+"$PROGRAM" chain.txt add 2026-07-01 drying B0 10 months 2> err || code=$?
+test "$code" = 1
+grep -q "isn't dry until 2026-12-01" err
+
+"$PROGRAM" chain.txt add 2026-07-01 factor B0 stacked 0.5 > out
+grep -q "^B0's 50000.000 stacked now count as 70000.000 stacked" out

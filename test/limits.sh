@@ -54,3 +54,7 @@ grep -q '^Bags .* 9999-12-31 late  *B0 1000000000$' out
 
 "$PROGRAM" yard.txt plan --on 9899-12-31 --loss 99 > out
 grep -q '^birch  *9917800010000000\.000  0\.000  9917800010000000\.000  9899-12-31$' out
+
+"$PROGRAM" yard.txt add 9999-12-31 factor B0 loose 1 > out
+grep -q "^B0's 9220000000000000\.000 loose now count as 922000000000\.000 loose" out
+"$PROGRAM" yard.txt add 9999-12-31 drying B0 1200 months > out
