@@ -7,8 +7,8 @@ Each has the answer that the program gives today.
   join, or if it had no months then, just before the first at which it had some. So B2's wood, joined
   into B1 and then into B0, is held to B2's day, even if B1's was sooner or later.
 - **Is `drying B1 50cm 12 months` refused if it's dated before the day that B1 is split?** Yes, since it
-  would do nothing for B1 then either. So if that line is in the book first, `split … into B1` is refused
-  until it's mended. A purchase of that species on any day, even a later one, allows the figure.
+  would do nothing for B1 then either. So if that line is in the book first, `split … into B1` is
+  refused until it's mended. A purchase of that species on any day, even a later one, allows the figure.
 
 ## Rules that must always hold
 1. Restacking, bagging, splitting or measuring never gives me more wood than I had.
