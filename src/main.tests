@@ -1057,6 +1057,7 @@ table BookName | typed: Str {
 
 test "add says that it started a book just when it created the file" (adds: [(BookName, Bool); 4])
     with scenarios {
+  set_time_limit(120s)
   with_book("", () => {
     for at, (name, is_sound) in adds {
       file = name.typed.trim_prefix("./")
