@@ -5,76 +5,11 @@ import server/scenarios {
 }
 import shlex
 import unicode
+import ./samples { two_species }
 
-const spring = """
-  2026-03-01 factor birch 50cm stacked 0.7
-  2026-03-01 factor birch 50cm loose 0.4
-  2026-03-01 factor birch 50cm bag40 0.025
-  2026-03-01 factor alder 30cm stacked 0.72
-  2026-03-01 drying birch 50cm 6 months
-  2026-03-01 drying alder 30cm 4 months
-  2026-03-01 buy L1 birch 20 solid
-  2026-03-01 buy L2 alder 3.6 solid
-  2026-03-31 split L1 7 solid into B1 50cm stacked
-  2026-05-01 split L1 5 solid into B2 50cm 12 loose
-  2026-05-01 split L2 all solid into A1 30cm stacked
-
-  """
-
-fn with_book(text: Str, scene: fn()) {
+// Runs a scene on a machine that has this book in the file "yard".
+pub fn with_book(text: Str, scene: fn()) {
   scenarios.run(main, autostart: false, files: [("yard", text.bytes)], scene)
-}
-
-test "stock is converted by each batch's factors" with scenarios {
-  with_book(spring, () => {
-    expect run_command("yard stock --in stacked --on 2026-09-30") == CommandResult {
-      stdout: """
-        Stock on 2026-09-30, in stacked m³
-
-        Batch  Wood        Split       Months  Dry on      Kept as         Amount
-        B1     birch 50cm  2026-03-31  6 of 6  2026-09-30  10.000 stacked  10.000
-        B2     birch 50cm  2026-05-01  4 of 6  2026-11-01  12.000 loose     6.857
-        A1     alder 30cm  2026-05-01  4 of 4  2026-09-01  5.000 stacked    5.000
-
-        Wood           Dry   Total
-        birch 50cm  10.000  16.857
-        alder 30cm   5.000   5.000
-        all         15.000  21.857
-
-        Logs  Species  Solid m³
-        L1    birch       8.000
-
-        """,
-    }
-  })
-}
-
-test "a missing factor leaves its batch and its totals without a figure" with scenarios {
-  with_book(spring, () => {
-    result = run_command("yard stock --in bag40 --on 2026-08-01")
-    expect result.exit_code == 3
-    expect result.stderr
-      == "firewood: A1 has no bag40 factor by this date. Enter: 2026-05-01 factor alder 30cm bag40 FACTOR\n"
-    expect result.stdout.contains("5.000 stacked   no factor\n")
-    expect result.stdout.contains("""
-      birch 50cm    0        472
-      alder 30cm    0  no factor
-      all           0  no factor
-      """)
-  })
-}
-
-test "a batch without drying months isn't counted as dry" with scenarios {
-  with_book(spring + "2026-05-01 split L1 1 solid into B3 25cm loose", () => {
-    result = run_command("yard stock --on 2036-05-01")
-    expect result.exit_code == 3
-    expect result.stderr == """
-      firewood: B3 has no loose factor by this date. Enter: 2026-05-01 factor birch 25cm loose FACTOR
-      firewood: B3 has no drying months by this date. Enter: 2026-05-01 drying birch 25cm N months
-
-      """
-    expect result.stdout.contains("birch 25cm   0.000   1.000\n")
-  })
 }
 
 test "an entry that's dated after today is pointed out" with scenarios {
@@ -87,7 +22,7 @@ test "an entry that's dated after today is pointed out" with scenarios {
 }
 
 test "a mistake in the book, a missing book and a wrong option print no report" with scenarios {
-  with_book(spring + "2026-06-01 split L1 9 solid into B3 50cm loose", () => {
+  with_book(two_species + "2026-06-01 split L1 9 solid into B3 50cm loose", () => {
     expect run_command("yard stock --on 2026-06-01") == CommandResult {
       exit_code: 1,
       stderr: "firewood: yard, line 12: L1 has only 8.000 solid\n",
@@ -96,42 +31,6 @@ test "a mistake in the book, a missing book and a wrong option print no report" 
     expect run_command("nothing stock")
       == CommandResult { exit_code: 2, stderr: "firewood: \"nothing\": no such file or folder\n" }
     expect run_command("yard stock --in heaps") is CommandResult { exit_code: 2, stdout: "", .. }
-  })
-}
-
-test "every loss has a line, however small, and the balance adds up" with scenarios {
-  summer = """
-    2026-06-01 lose B1 0.5 stacked because rot in the bottom row
-    2026-07-01 measure B1 9.499 stacked
-    2026-07-01 measure A1 5.1 stacked
-    2026-08-01 move B2 2 loose into 30 bag40 because splinters
-    """
-  with_book(spring + summer, () => {
-    expect run_command("yard losses --on 2026-08-01") == CommandResult {
-      stdout: """
-        Losses up to 2026-08-01, in solid m³
-
-        Date        From        How            Lost  Reason
-        2026-05-01  L1 solid    splitting    0.2000  UNEXPLAINED
-        2026-06-01  B1 stacked  written off  0.3500  rot in the bottom row
-        2026-07-01  B1 stacked  measuring    0.0007  UNEXPLAINED
-        2026-08-01  B2 loose    moving       0.0500  splinters
-
-        In the yard         22.9993
-        Delivered            0.0000
-        Explained losses     0.4000
-        Unexplained losses   0.2007
-        Bought              23.6000
-
-        Measured above the book, and not added to the stock:
-
-        Date        From        How         Over  Reason
-        2026-07-01  A1 stacked  measuring  0.072
-
-        """,
-    }
-
-    expect run_command("yard losses --on 2026-04-30").stdout.contains("There are no losses.")
   })
 }
 
@@ -146,10 +45,10 @@ test "the first entry starts a book, and one with no date is for today" with sce
 }
 
 test "an entry is added on a line of its own, and says what it lost or found" with scenarios {
-  with_book(spring + "# summer", () => {
+  with_book(two_species + "# summer", () => {
     expect run_command("yard add 2026-04-01 measure B1 9 stacked").stdout
       == "Added line 13: 2026-04-01 measure B1 9 stacked\nLost 0.700 solid m³: unexplained\n"
-    expect read_file("yard") == spring + "# summer\n2026-04-01 measure B1 9 stacked\n"
+    expect read_file("yard") == two_species + "# summer\n2026-04-01 measure B1 9 stacked\n"
     expect run_command("yard add '2026-07-01 measure B1 9.1 stacked'").stdout
       .ends_with("That's 0.070 solid m³ above the book, and isn't added to it\n")
   })
@@ -164,10 +63,10 @@ table Refused | entry: Str                                   | message: Str {
 
 test "a refused entry leaves the book as it was" with scenarios {
   refusal = each(Refused.all)
-  with_book(spring, () => {
+  with_book(two_species, () => {
     expect run_command("yard add {refusal.entry}")
       == CommandResult { exit_code: 1, stderr: "firewood: not added: {refusal.message}\n" }
-    expect read_file("yard") == spring
+    expect read_file("yard") == two_species
   })
 }
 
@@ -300,11 +199,11 @@ table Concurrent | arguments: Str {
 test "two commands at once act as if one ran after the other" with scenarios {
   set_time_limit(120s)
   (first, second) = (each(Concurrent.all), each(Concurrent.all))
-  with_book(spring, () => check_concurrent(first.arguments, second.arguments))
+  with_book(two_species, () => check_concurrent(first.arguments, second.arguments))
 }
 
 test "whatever fails, an entry is in the book whole or not at all" with scenarios {
-  with_book(spring, () => check_all_or_nothing("yard add 2026-06-01 buy L3 birch 5 solid"))
+  with_book(two_species, () => check_all_or_nothing("yard add 2026-06-01 buy L3 birch 5 solid"))
 }
 
 test "each open order gets its earliest date from the wood that earlier ones leave" with scenarios {
@@ -318,7 +217,7 @@ test "each open order gets its earliest date from the wood that earlier ones lea
     2026-06-07 cancel Peeter
     2026-06-07 deliver Saun 0.5 stacked from A1 stacked
     """
-  with_book(spring + orders, () => {
+  with_book(two_species + orders, () => {
     expect run_command("yard orders --on 2026-07-01") == CommandResult {
       stdout: """
         Open orders on 2026-07-01
@@ -345,7 +244,7 @@ test "an order isn't dated from a batch that lacks a figure" with scenarios {
     2026-06-01 drying B4 2 months
     2026-06-01 order Jaan birch 25cm 1 solid dry
     """
-  with_book(spring + orders, () => {
+  with_book(two_species + orders, () => {
     expect run_command("yard orders --on 2026-07-01") == CommandResult {
       exit_code: 3,
       stdout: """
@@ -448,23 +347,13 @@ test "an order that has a batch not counted is unsure itself, even if it's late"
 }
 
 test "of the batches that are dry, the oldest is sold first" with scenarios {
-  with_book(spring + "2026-12-01 order Mari birch 50cm 8 solid dry", () => {
+  with_book(two_species + "2026-12-01 order Mari birch 50cm 8 solid dry", () => {
     expect run_command("yard orders --on 2026-12-01").stdout.ends_with("B1 7.000, B2 1.000\n")
   })
 }
 
-test "wood that's kept in a measure with no factor is pointed out" with scenarios {
-  with_book(spring + "2026-06-01 move A1 2 stacked into loose", () => {
-    result = run_command("yard stock --on 2026-06-01")
-    expect result.stdout.contains("3.000 stacked, loose   3.600\n")
-    expect result.exit_code == 3
-    expect result.stderr
-      == "firewood: A1 has no loose factor by this date. Enter: 2026-05-01 factor alder 30cm loose FACTOR\n"
-  })
-}
-
 test "a backdated entry is accepted once its missing factor is entered as advised" with scenarios {
-  with_book(spring, () => {
+  with_book(two_species, () => {
     move = "yard add 2026-06-01 move A1 2 stacked into 3 loose"
     advice = run_command(move).stderr.trim().cut_text("Enter: ").1 else panic("there's advice")
     expect run_command("yard add {advice.replace("FACTOR", "0.4")}").exit_code == 0
@@ -927,7 +816,7 @@ test "a refused join says why, and leaves the book as it was" with scenarios {
 }
 
 test "wet wood joins a dry batch only from the day that it's dry itself" with scenarios {
-  with_book(spring, () => {
+  with_book(two_species, () => {
     expect run_command("yard add 2026-10-31 join B2 into B1") == CommandResult {
       exit_code: 1,
       stderr: "firewood: not added: B2 isn't dry until 2026-11-01, but in B1 it would count as dry "
