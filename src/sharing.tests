@@ -1,18 +1,10 @@
 import ./book { Book }
+import ./samples { two_batches }
 
 const today = Date { year: 2026, month: 10, day: 1 }
 
-// Each batch makes 35 loose m³. B1 is dry, B2 will be on 1 December, and today's wood on 1 April.
-const two_batches = """
-  2026-01-10 factor birch 50cm loose 0.4
-  2026-01-10 drying birch 50cm 6 months
-  2026-02-02 buy L1 birch 60 solid
-  2026-03-15 split L1 14 solid into B1 50cm loose
-  2026-06-01 split L1 14 solid into B2 50cm loose
-
-  """
-
-// Returns each order's Ready day and wood, as they were served.
+// Returns each order's Ready day and wood, as they were served. B1 and B2 are 35 loose each. B1 is
+// dry, B2 will be on 1 December, and today's wood on 1 April.
 fn served(entries: [Str]) -> List<Text> {
   book = two_batches + entries.map(entry => "2026-09-20 {entry}\n").join("")
   allotments(Book.parse(book).yard_on(today), today).map(one => {
@@ -64,9 +56,9 @@ test "a batch that dries more slowly than new wood is left for a later order" {
 
 test "a kind that lacks a figure serves no order, whatever its batches have of their own" {
   entries = [
-    "factor B1 bag40 0.025",
+    "factor B1 bag50 0.025",
     "order Mari birch 50cm 1 loose dry",
-    "order Shop birch 50cm 1 bag40 dry",
+    "order Shop birch 50cm 1 bag50 dry",
     "order Saun birch 30cm 1 solid any",
   ]
   expect served(entries) == ["Saun 2026-10-01, 1.000 split by 2026-10-01"]
