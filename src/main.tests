@@ -12,6 +12,26 @@ pub fn with_book(text: Str, scene: fn()) {
   scenarios.run(main, autostart: false, files: [("yard", text.bytes)], scene)
 }
 
+// Expects `add` to put the entry on this line, and to say no more of it than `remarks`.
+pub fn expect_added(entry: Str, line: Int, remarks: Str = "") {
+  expect run_command("yard add {entry}")
+    == CommandResult { stdout: "Added line {line}: {entry}\n{remarks}" }
+}
+
+// Expects `add` to refuse these arguments for this reason, and to leave the book as it was.
+pub fn expect_refused(arguments: Str, reason: Str) {
+  before = read_file("yard")
+  expect run_command("yard add {arguments}")
+    == CommandResult { exit_code: 1, stderr: "firewood: not added: {reason}\n" }
+  expect read_file("yard") == before
+}
+
+// Expects a report to stop at a mistake on this line of the book.
+pub fn expect_mistake(report: Str, line: Int, reason: Str) {
+  expect run_command("yard {report}")
+    == CommandResult { exit_code: 1, stderr: "firewood: yard, line {line}: {reason}\n" }
+}
+
 test "an entry that's dated after today is pointed out" with scenarios {
   with_book("2926-03-01 buy L1 birch 20 solid", () => {
     result = run_command("yard stock")
@@ -28,20 +48,13 @@ test "the plan points out a later entry, and stops at a mistake in the book" wit
       stderr: "firewood: entries dated after today were left out, beginning with line 1\n",
     }
 
-    expect run_command("yard plan --on 2926-03-01") == CommandResult {
-      exit_code: 1,
-      stderr: "firewood: yard, line 1: there's no order Mari by this date\n",
-    }
+    expect_mistake("plan --on 2926-03-01", 1, "there's no order Mari by this date")
   })
 }
 
 test "a mistake in the book, a missing book and a wrong option print no report" with scenarios {
   with_book(two_species + "2026-06-01 split L1 9 solid into B3 50cm loose", () => {
-    expect run_command("yard stock --on 2026-06-01") == CommandResult {
-      exit_code: 1,
-      stderr: "firewood: yard, line 12: L1 has only 8.000 solid\n",
-    }
-
+    expect_mistake("stock --on 2026-06-01", 12, "L1 has only 8.000 solid")
     expect run_command("nothing stock")
       == CommandResult { exit_code: 2, stderr: "firewood: \"nothing\": no such file or folder\n" }
     expect run_command("yard stock --in heaps") is CommandResult { exit_code: 2, stdout: "", .. }
@@ -313,173 +326,6 @@ test "a command that names its day does the same whatever TZ is" with scenarios 
       expect other == CommandResult { ..usual, stdout: usual.stdout.replace(": usual", ": other") }
       expect read_file("other") == read_file("usual")
     }
-  })
-}
-
-const birch_figures = """
-  2026-03-01 factor birch 50cm stacked 0.70
-  2026-03-01 factor birch 50cm loose 0.40
-  2026-03-01 factor birch 50cm bag40 0.025
-  2026-03-01 drying birch 50cm 6 months
-
-  """
-
-const two_lots = birch_figures + """
-  2026-03-02 buy L1 birch 1.01 solid
-  2026-03-02 buy L2 birch 2.99 solid
-  2026-03-15 split L1 all solid into B1 50cm stacked
-  2026-03-15 split L2 all solid into B2 50cm stacked
-  2026-03-15 order Pood birch 50cm 160 bag40 dry
-
-  """
-
-const odd_ends = birch_figures + """
-  2026-03-02 buy L1 birch 20 solid
-  2026-03-10 split L1 2.16 solid into Old 50cm stacked
-  2026-03-10 factor Old stacked 0.63
-  2026-03-15 split L1 7 solid into B1 50cm stacked
-  2026-09-20 move Old stacked into 1.25 loose
-  2026-09-20 move Old stacked into 16 bag40
-  2026-09-21 lose Old 0.25 loose because rot
-
-  """
-
-test "two batches fill one more bag from the day that they're joined" with scenarios {
-  with_book(two_lots, () => {
-    expect run_command("yard add 2026-03-16 join B2 into B1")
-      == CommandResult { stdout: "Added line 10: 2026-03-16 join B2 into B1\n" }
-    expect run_command("yard orders --on 2026-04-01") == CommandResult {
-      stdout: """
-        Open orders on 2026-04-01
-
-        Order  Wood            To deliver  Wanted  Earliest    From
-        Pood   birch 50cm dry  160 bag40           2026-09-15  B1 160
-
-        """,
-    }
-
-    expect run_command("yard orders --on 2026-03-15").stdout
-      .ends_with("short by 1  B1 40, B2 119\n")
-    expect run_command("yard add 2026-04-02 join B2 into B1")
-      == CommandResult { exit_code: 1, stderr: "firewood: not added: B2 has no wood\n" }
-  })
-}
-
-test "joined wood is shown by its new batch's factors, and its losses stay" with scenarios {
-  with_book(odd_ends + "2026-10-01 join Old into B1\n", () => {
-    expect run_command("yard stock --in stacked --on 2026-10-01") == CommandResult {
-      stdout: """
-        Stock on 2026-10-01, in stacked m³
-
-        Batch  Wood        Split       Months  Dry on      Kept as                                Amount
-        B1     birch 50cm  2026-03-15  6 of 6  2026-09-15  11.800 stacked, 1.000 loose, 16 bag40  12.942
-
-        Wood           Dry   Total
-        birch 50cm  12.942  12.942
-        all         12.942  12.942
-
-        Logs  Species  Solid m³
-        L1    birch      10.840
-
-        """,
-    }
-
-    expect run_command("yard losses --on 2026-10-01") == CommandResult {
-      stdout: """
-        Losses up to 2026-10-01, in solid m³
-
-        Date        From       How           Lost  Reason
-        2026-09-21  Old loose  written off  0.100  rot
-
-        In the yard         19.900
-        Delivered            0.000
-        Explained losses     0.100
-        Unexplained losses   0.000
-        Bought              20.000
-
-        """,
-    }
-  })
-}
-
-test "a refused join says why, and leaves the book as it was" with scenarios {
-  (book, entry, reason) = each(
-    (
-      odd_ends + "2026-09-22 factor B1 bag40 0.02\n",
-      "2026-10-01 join Old into B1",
-      "Old has filled bag40, for which B1 has another factor",
-    ),
-    (
-      two_lots.replace("B2 50cm", "B2 30cm") + "2026-03-01 drying birch 30cm 6 months\n",
-      "2026-03-16 join B2 into B1",
-      "B2 is birch 30cm, but B1 is birch 50cm",
-    ),
-    (Text(two_lots), "2026-03-16 join B1 into B1", "B1 can't be joined into itself"),
-    (Text(two_lots), "2026-03-14 join B2 into B1", "there's no batch B2 by this date"),
-  )
-  with_book(book, () => {
-    expect run_command("yard add {entry}")
-      == CommandResult { exit_code: 1, stderr: "firewood: not added: {reason}\n" }
-    expect read_file("yard") == book
-  })
-}
-
-test "wet wood joins a dry batch only from the day that it's dry itself" with scenarios {
-  with_book(two_species, () => {
-    expect run_command("yard add 2026-10-31 join B2 into B1") == CommandResult {
-      exit_code: 1,
-      stderr: "firewood: not added: B2 isn't dry until 2026-11-01, but in B1 it would count as dry "
-        + "sooner. Join the drier batch into the wetter one, or wait until then\n",
-    }
-
-    expect run_command("yard add 2026-11-01 join B2 into B1").exit_code == 0
-    expect run_command("yard add 2026-06-01 drying B2 7 months").stderr
-      .starts_with("firewood: not added: line 12 wouldn't hold: B2 isn't dry until 2026-12-01")
-  })
-}
-
-// B2's wood isn't dry until 1 December, and is in a batch that was split five months before it.
-const young_in_old = """
-  2026-01-01 factor birch 50cm stacked 0.70
-  2026-01-01 drying birch 50cm 6 months
-  2026-01-01 buy L1 birch 50 solid
-  2026-01-01 split L1 7 solid into B1 50cm stacked
-  2026-01-01 drying B1 12 months
-  2026-06-01 split L1 7 solid into B2 50cm stacked
-  2026-06-01 join B2 into B1
-
-  """
-
-test "a batch's own months can't pass younger wood that it took in off as dry" with scenarios {
-  entry = "2026-07-01 drying B1 6 months"
-  reason = "B1 has taken in wood that was split later and isn't dry until 2026-12-01, "
-    + "but these months would count it as dry sooner\n"
-  with_book(young_in_old, () => {
-    expect run_command("yard add {entry}")
-      == CommandResult { exit_code: 1, stderr: "firewood: not added: {reason}" }
-    expect read_file("yard") == young_in_old
-    expect run_command("yard add 2026-07-01 drying B1 11 months")
-      == CommandResult { stdout: "Added line 8: 2026-07-01 drying B1 11 months\n" }
-
-    write_file("yard", young_in_old + entry)
-    expect run_command("yard stock --on 2026-07-01")
-      == CommandResult { exit_code: 1, stderr: "firewood: yard, line 8: {reason}" }
-  })
-}
-
-test "a batch that took in older wood can have fewer months" with scenarios {
-  book = """
-    2026-01-01 factor birch 50cm stacked 0.70
-    2026-01-01 drying birch 50cm 6 months
-    2026-01-01 buy L1 birch 50 solid
-    2026-05-01 split L1 7 solid into B1 50cm stacked
-    2026-06-01 split L1 7 solid into B2 50cm stacked
-    2026-06-01 join B1 into B2
-
-    """
-  with_book(book, () => {
-    expect run_command("yard add 2026-07-01 drying B2 4 months")
-      == CommandResult { stdout: "Added line 7: 2026-07-01 drying B2 4 months\n" }
   })
 }
 
