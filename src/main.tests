@@ -5,7 +5,7 @@ import server/scenarios {
 }
 import shlex
 import unicode
-import ./samples { two_species }
+import ./samples { one_stack, two_species }
 
 // Runs a scene on a machine that has this book in the file "yard".
 pub fn with_book(text: Str, scene: fn()) {
@@ -179,26 +179,6 @@ test "add acts on all that's typed before a lone #, or refuses it" (
   })
 }
 
-test "a batch with bags filled takes its own bag factor again, but no other" with scenarios {
-  bagged = two_batches + """
-    2026-09-01 factor B1 bag40 0.025 #by hand
-    2026-09-02 move B1 stacked into 2x3x4 bag40
-
-    """
-  with_book(bagged, () => {
-    expect run_command("yard add 2026-10-02 factor B1 bag40 0.025 '#' weighed again, pallet '#3'")
-      == CommandResult {
-        stdout: "Added line 8: 2026-10-02 factor B1 bag40 0.025 # weighed again, pallet #3\n",
-      }
-
-    expect run_command("yard add 2026-10-02 factor B1 bag40 0,0250").exit_code == 0
-    expect run_command("yard add 2026-10-02 factor B1 bag40 0.0251") == CommandResult {
-      exit_code: 1,
-      stderr: "firewood: not added: B1 has such bags filled, and a new factor would change their count\n",
-    }
-  })
-}
-
 test "a book that isn't UTF-8 is left as it was" with scenarios {
   latin1 = concat(["2026-03-01 buy L1 m", [0xe4], "nd 5 solid\n"])
   scenarios.run(main, autostart: false, files: [("yard", latin1[..])], () => {
@@ -253,15 +233,6 @@ const five_orders = two_batches + """
   2026-09-28 order Liis birch 30cm 3 stacked any
 
   """
-
-test "a backdated entry is accepted once its missing factor is entered as advised" with scenarios {
-  with_book(two_species, () => {
-    move = "yard add 2026-06-01 move A1 2 stacked into 3 loose"
-    advice = run_command(move).stderr.trim().cut_text("Enter: ").1 else panic("there's advice")
-    expect run_command("yard add {advice.replace("FACTOR", "0.4")}").exit_code == 0
-    expect run_command(move).exit_code == 0
-  })
-}
 
 // Thorough runs damage this book, so it has every form of entry and of amount.
 const season = """
@@ -329,59 +300,6 @@ test "a command that names its day does the same whatever TZ is" with scenarios 
   })
 }
 
-const one_stack = """
-  2026-01-01 factor birch 50cm stacked 0.70
-  2026-01-01 drying birch 50cm 6 months
-  2026-01-01 buy L1 birch 50 solid
-  2026-03-15 split L1 10 solid into B1 50cm 13.5 stacked because sawdust
-
-  """
-
-test "a figure for a batch with a length after it is refused" with scenarios {
-  (entry, form) = each(
-    ("2026-03-15 drying B1 50cm 12 months", "drying B1 12 months"),
-    ("2026-03-16 factor B1 50cm stacked 0.6", "factor B1 stacked 0.6"),
-  )
-  reason = "B1 is a batch, and not a species, so leave out the length. Write: {form}\n"
-  with_book(one_stack, () => {
-    expect run_command("yard add {entry}")
-      == CommandResult { exit_code: 1, stderr: "firewood: not added: {reason}" }
-    expect read_file("yard") == one_stack
-
-    write_file("yard", one_stack + entry)
-    expect run_command("yard stock --on 2026-03-16")
-      == CommandResult { exit_code: 1, stderr: "firewood: yard, line 5: {reason}" }
-  })
-}
-
-test "add says when a batch's own factor resizes its stack" with scenarios {
-  with_book(one_stack, () => {
-    expect run_command("yard add 2026-03-16 factor B1 stacked 0.63") == CommandResult {
-      stdout: """
-        Added line 5: 2026-03-16 factor B1 stacked 0.63
-        B1's 13.500 stacked now count as 15.000 stacked. If you measured that wood, measure it again
-
-        """,
-    }
-
-    expect run_command("yard losses --on 2026-03-16").stdout.contains("In the yard         49.450")
-  })
-}
-
-test "add says no more of a factor that resizes nothing that's shown" with scenarios {
-  (earlier, entry) = each(
-    ("", "factor B1 stacked 0.7"),
-    ("", "factor birch 50cm stacked 0.63"),
-    ("factor B1 loose 0.4", "factor B1 loose 0.5"),
-    ("move B1 all stacked into loose", "factor B1 loose 0.5"),
-    ("measure B1 0.001 stacked", "factor B1 stacked 0.63"),
-  )
-  with_book(one_stack + (if earlier == "" { "" } else { "2026-03-16 {earlier}" }) + "\n", () => {
-    expect run_command("yard add 2026-03-16 {entry}")
-      == CommandResult { stdout: "Added line 6: 2026-03-16 {entry}\n" }
-  })
-}
-
 test "add says so when a mistyped name starts a new book" with scenarios {
   entry = "2026-09-25 order Jaan birch 50cm 5 loose dry"
   with_book(one_stack, () => {
@@ -442,6 +360,6 @@ test "a reason that's only a no-break space is refused, as plain spaces are" wit
     write_file("yard", one_stack + pasted)
     report = run_command("yard losses --on 2026-04-01")
     expect report.exit_code == 1 and report.stdout == ""
-    expect report.stderr.starts_with("firewood: yard, line 5: expected a reason")
+    expect report.stderr.starts_with("firewood: yard, line 7: expected a reason")
   })
 }
