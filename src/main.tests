@@ -80,6 +80,46 @@ test "a mistake in the book, a missing book and a wrong option print no report" 
   })
 }
 
+test "a line that can't be read stops a report for an earlier day too" with scenarios {
+  reason = "expected an amount such as 12.5 or 6x2x0.5, of at most a billion and with up to 3 "
+    + "decimals, but found 'five'. Write: buy LOGS SPECIES AMOUNT solid"
+  with_book(one_stack + "2026-12-01 buy L2 birch five solid\n", () => {
+    expect_mistake("stock --on 2026-10-01", 7, reason)
+  })
+}
+
+test "any other mistake stops no report for an earlier day" with scenarios {
+  entries = """
+    2026-09-01 order Mari birch 50cm 5 loose dry
+    2026-08-01 factor birch 30cm stacked 0.75
+    2026-08-01 drying birch 30cm 4 months
+    2026-08-01 split L1 3 solid into B2 30cm stacked
+    2026-12-01 cancel Nobody
+    """
+  with_book(one_stack + entries, () => {
+    expect run_command("yard stock --in bag40 --on 2026-10-01") == CommandResult {
+      exit_code: 3,
+      stdout: """
+        Stock on 2026-10-01, in bags of 40 litres
+
+        Batch  Wood        Split       Months  Dry on      Kept as            Amount
+        B1     birch 50cm  2026-03-31  6 of 6  2026-09-30  13.500 stacked        378
+        B2     birch 30cm  2026-08-01  2 of 4  2026-12-01  4.000 stacked   no factor
+
+        Wood        Dry      Total
+        birch 50cm  378        378
+        birch 30cm    0  no factor
+        all         378  no factor
+
+        Logs  Species  Solid m³
+        L1    birch       7.000
+
+        """,
+      stderr: "firewood: B2 has no bag40 factor by this date. Enter: 2026-08-01 factor birch 30cm bag40 FACTOR\n",
+    }
+  })
+}
+
 test "the first entry starts a book, and one with no date is for today" with scenarios {
   with_book("", () => {
     expect run_command("new add buy L1 mänd 2,5 solid") == CommandResult {

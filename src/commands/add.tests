@@ -35,6 +35,45 @@ test "a refused entry leaves the book as it was" with scenarios {
   with_book(two_species, () => expect_refused(refusal.entry, refusal.message))
 }
 
+test "each entry is checked against the whole book, and counts in its balance" with scenarios {
+  with_book(one_stack + "2026-09-01 order Mari birch 50cm 5 loose dry\n", () => {
+    expect_refused(
+      "2026-09-29 deliver Mari 2 loose from B1 stacked",
+      "the order is for dry wood, but B1 isn't dry until 2026-09-30",
+    )
+    expect_added("2026-09-30 deliver Mari 2 loose from B1 stacked", 8)
+    expect_refused(
+      "2026-09-15 lose B1 13 stacked because fire",
+      "line 8 wouldn't hold: B1 has only 0.500 stacked",
+    )
+    expect_added(
+      "2026-10-01 measure B1 12.5 stacked",
+      9,
+      "That's 0.100 solid m³ above the book, and isn't added to it\n",
+    )
+    expect run_command("yard losses --on 2026-10-01") == CommandResult {
+      stdout: """
+        Losses up to 2026-10-01, in solid m³
+
+        Date        From      How         Lost  Reason
+        2026-03-31  L1 solid  splitting  0.550  sawdust
+
+        In the yard         18.650
+        Delivered            0.800
+        Explained losses     0.550
+        Unexplained losses   0.000
+        Bought              20.000
+
+        Measured above the book, and not added to the stock:
+
+        Date        From        How         Over  Reason
+        2026-10-01  B1 stacked  measuring  0.100
+
+        """,
+    }
+  })
+}
+
 test "a book that isn't UTF-8 is left as it was" with scenarios {
   latin1 = concat(["2026-03-01 buy L1 m", [0xe4], "nd 5 solid\n"])
   with_book(latin1, () => {

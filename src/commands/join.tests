@@ -135,6 +135,17 @@ test "a batch's own months can't pass younger wood that it took in off as dry" w
   })
 }
 
+test "wood that came through two joins is held to its dry day from before the first"
+    with scenarios {
+  onward = """
+    2026-01-01 split L1 7 solid into B0 50cm stacked
+    2026-01-01 drying B0 18 months
+    2026-06-02 join B1 into B0
+
+    """
+  with_book(young_in_old + onward, () => expect_added("2026-07-01 drying B0 11 months", 13))
+}
+
 test "a batch that took in older wood can have fewer months" with scenarios {
   with_book(two_batches + "2026-06-01 join B1 into B2\n", () => {
     expect_added("2026-07-01 drying B2 1 month", 9)
