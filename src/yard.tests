@@ -1,20 +1,23 @@
+import ./adding
 import ./book { Book }
 import ./entries { Action }
+import ./samples { birch }
 
-const opening = """
-  2026-03-01 factor birch 50cm stacked 0.7
-  2026-03-01 factor birch 50cm loose 0.4
-  2026-03-01 factor birch 50cm bag40 0.025
+// B1 is 10 stacked, and is dry from 1 September. The alder's factor is there not to be borrowed.
+const opening = birch + """
   2026-03-01 factor alder 30cm stacked 0.72
-  2026-03-01 drying birch 50cm 6 months
   2026-03-01 buy L1 birch 20 solid
   2026-03-01 split L1 7 solid into B1 50cm stacked
+
   """
 
-// Returns the yard after the opening entries and then these, which are all made on 1 May 2026.
+const may_day = Date { year: 2026, month: 5, day: 1 }
+
+// Returns the yard on 1 May 2026, after the opening entries and then these. Each is made on that
+// day, unless it begins with an earlier date.
 fn yard_after(entries: [Str]) -> Yard {
-  text = opening + entries.map(entry => "\n2026-05-01 {entry}").join("")
-  Book.parse(text).yard_on(Date { year: 2026, month: 5, day: 1 })
+  lines = entries.map(entry => adding.dated(entry, () => may_day))
+  Book.parse(opening + lines.join("\n")).yard_on(may_day)
 }
 
 fn refusal(entries: [Str]) -> Text {
@@ -156,13 +159,6 @@ test "a delivery has to fit its order and its pile" {
     .starts_with("B1 has no bag60 factor")
 }
 
-test "an order is placed once, and closed once" {
-  expect refusal([any_order, any_order]) == "there's already an order Mari"
-  expect refusal(["cancel Mari"]) == "there's no order Mari by this date"
-  expect refusal([any_order, "cancel Mari", each("cancel Mari", "deliver Mari from B1 stacked")])
-    == "order Mari has been filled or cancelled"
-}
-
 test "an entry that would leave part of a bag is accepted after what its refusal advises" {
   (bagging, factor) = ("move B1 stacked into 40 bag40", "factor B1 bag60 0.037")
   (from_bags, from_loose) = each(
@@ -173,6 +169,13 @@ test "an entry that would leave part of a bag is accepted after what its refusal
     == "that would leave part of a bag. Move whole bags into loose first, and take it from there"
   expect refusal([bagging, factor, any_order, "move B1 10 bag40 into loose", from_loose])
     == "accepted"
+}
+
+test "an order is placed once, and closed once" {
+  expect refusal([any_order, any_order]) == "there's already an order Mari"
+  expect refusal(["cancel Mari"]) == "there's no order Mari by this date"
+  expect refusal([any_order, "cancel Mari", each("cancel Mari", "deliver Mari from B1 stacked")])
+    == "order Mari has been filled or cancelled"
 }
 
 const second_batch = "split L1 2 solid into B2 50cm stacked"
@@ -253,14 +256,19 @@ test "wood isn't joined into a batch in which it would count as dry while it's w
 
 test "a join asks for drying months just if it can't tell without them" {
   (older, younger) = ("split L1 1 solid into C1 30cm loose", "split L1 1 solid into C2 30cm loose")
-  backdated = "{younger}\n2026-04-01 {older}"
   expect refusal([older, younger, each("join C1 into C2", "join C2 into C1")]) == "accepted"
-  expect refusal([backdated, "join C1 into C2"]) == "accepted"
-  expect refusal([backdated, "join C2 into C1"])
+
+  in_april = "2026-04-01 {older}"
+  expect refusal([younger, in_april, "join C1 into C2"]) == "accepted"
+  expect refusal([younger, in_april, "join C2 into C1"])
     == "C2 has no drying months by this date. Enter: 2026-05-01 drying birch 30cm N months"
-  expect refusal([backdated, "drying C2 0 months", "join C2 into C1"]) == "accepted"
-  expect refusal([backdated, "drying C2 6 months", each("join C1 into C2", "join C2 into C1")])
-    .starts_with("C1 has no drying months")
+  expect refusal([younger, in_april, "drying C2 0 months", "join C2 into C1"]) == "accepted"
+  expect refusal([
+    younger,
+    in_april,
+    "drying C2 6 months",
+    each("join C1 into C2", "join C2 into C1"),
+  ]).starts_with("C1 has no drying months")
 }
 
 // B1 was split on 1 March, and takes in B2, which was split on 1 May and is dry on 1 November.
@@ -293,7 +301,8 @@ test "younger wood is no reason to refuse from the day that it's dry" {
 
 test "younger wood keeps its own dry day through several joins" {
   onward = [
-    "drying B0 18 months\n2026-03-01 split L1 1 solid into B0 50cm loose",
+    "2026-03-01 split L1 1 solid into B0 50cm loose",
+    "drying B0 18 months",
     "join B1 into B0",
   ]
   expect refusal(with_younger_wood(onward + ["drying B0 7 months"])) == hurried("B0", "2026-11-01")
@@ -302,8 +311,10 @@ test "younger wood keeps its own dry day through several joins" {
 
 test "wood that was joined with no months has those that it had at its next join" {
   entries = [
-    "split L1 1 solid into C2 30cm loose\n2026-04-01 split L1 1 solid into C1 30cm loose",
-    "join C1 into C2\n2026-03-01 split L1 1 solid into C0 30cm loose",
+    "2026-03-01 split L1 1 solid into C0 30cm loose",
+    "2026-04-01 split L1 1 solid into C1 30cm loose",
+    "split L1 1 solid into C2 30cm loose",
+    "join C1 into C2",
     "drying C2 3 months",
     "drying C0 12 months",
     "join C2 into C0",
@@ -319,9 +330,9 @@ test "wood that was split on the same day, or has left the batch, is no reason t
     == "accepted"
 
   burnt = "lose B1 all stacked because fire"
-  refilled = "join B0 into B1\n2026-03-01 split L1 1 solid into B0 50cm loose"
+  older = "2026-03-01 split L1 1 solid into B0 50cm loose"
   expect refusal(with_younger_wood([burnt, shorter])) == "accepted"
-  expect refusal(with_younger_wood([burnt, refilled, shorter])) == "accepted"
+  expect refusal(with_younger_wood([older, burnt, "join B0 into B1", shorter])) == "accepted"
   expect refusal(with_younger_wood(["lose B1 12 stacked because fire", shorter]))
     == hurried("B1", "2026-11-01")
 }
