@@ -1,23 +1,11 @@
 // What the reports of a plain yard should say. Each row is a list of cells, since the examples in
-// main.tests already show how the columns are laid out.
+// commands/ already show how the columns are laid out.
 import time { Date }
 import ./plain { Form, PlainBatch, PlainLoss, PlainYard, Promise, Wood, decimal }
+import ./reading { tidy }
 
 // `lacking` has the batch and the figure of each warning, as in "B1 has no loose factor".
 pub data Printout { rows: List<List<Text>> = [], lacking: Set<Text> = Set() }
-
-// Splits a real report into rows and cells. Empty ones are left out.
-pub fn rows_of(report: Str) -> List<List<Text>> {
-  lines = report.lines().filter(line => not line.is_blank())
-  lines.map(line => line.split_text("  ").filter(cell => not cell.is_blank()).map(tidy))
-}
-
-// "Kept as" lists the piles in the order in which they were started, which no rule asks for.
-fn tidy(cell: Str) -> Text {
-  parts = cell.trim().split_text(", ").map(part => Text(part))
-  is_piles = parts.all(part => Form.all.any(form => part.ends_with(form.name)))
-  (if is_piles { parts.sorted() } else { parts }).join(", ")
-}
 
 pub fn Printout.row(edit self, cells: [Text]) {
   @rows.push(cells.filter(cell => not cell.is_empty()).map(cell => tidy(cell)))

@@ -1,70 +1,23 @@
 // Makes random entries in a real book and in the plain model, and expects the same refusals, piles,
 // losses, promises and printed reports.
 import time { Date }
-import ./adding
-import ./book { Book }
+import ../adding
+import ../book { Book }
+import ../entries
+import ../forecast
+import ../ledger { Difference, Pile }
+import ../losses
+import ../planning
+import ../report { Report }
+import ../stock
+import ../words { Mistake }
+import ../yard { Yard }
+import ./books { Books, busy_books, first_day, measure_of, random_books, refusal_of }
 import ./dice { Dice }
-import ./entries
-import ./forecast
-import ./ledger { Difference, Pile }
-import ./losses
-import ./measures { Measure }
-import ./plain {
-  Change, Dated, Form, PlainLoss, PlainYard, Promise, Refused, Step, Wood, decimal, end_of_time,
-  replay,
-}
+import ./plain { Change, Dated, Form, PlainLoss, PlainYard, Step, decimal, end_of_time, replay }
 import ./plain_plan
-import ./planning
-import ./printout { Printout, rows_of }
-import ./report { Report }
-import ./stock
-import ./words { Mistake }
-import ./yard { Yard }
-
-const first_day = Date { year: 2027, month: 8, day: 1 }  // 29 February is half a year away.
-
-// A real book and a plain one, with the same entries.
-type Books {
-  text: Text = "",
-  entries: List<Dated> = [],
-  yard: PlainYard = PlainYard {},
-  last_day: Date = first_day,
-}
-
-// Returns whether the entry was taken, which both books have to agree on.
-fn Books.enter(edit self, date: Date, step: Step) -> Bool {
-  entry = Dated { date, step }
-  plain: PlainYard? = replay(@entries + [entry], end_of_time) catch Refused(_) { none }
-  added: Text? = adding.add(@text, entry.line()).book catch _ { none }
-  longer = "{@text}{entry.line()}\n"
-  expect added == plain.map(_ => longer)
-
-  @yard = plain else return false
-  @text = longer
-  @entries.push(entry)
-  @last_day = max(@last_day, date)
-  true
-}
-
-fn random_books(edit dice: Dice) -> Books {
-  var books = Books {}
-  for form in [Form.stacked, :loose, :bag40, :bag500] {
-    if dice.one_in(5) { continue }
-    birch = Wood { species: "birch", length: 50 }
-    expect books.enter(first_day, :factor(birch, form, dice.factor(form)))
-  }
-
-  expect books.enter(first_day, dice.purchase(books.yard))
-  for _ in 0..80 {
-    days = dice.pick([0, 0, 0, 0, 20, 20, -60])
-    date = if days == 0 { books.last_day } else { dice.day(books.last_day, days) }
-    _ = books.enter(date, dice.step(books.yard, date))
-  }
-
-  books
-}
-
-fn measure_of(form: Form) -> Measure { Measure.read(form.name) else panic("that's a measure") }
+import ./printout { Printout }
+import ./reading { earliest_column, litres_of, rows_of, shown_as, table_of }
 
 fn plain_loss(loss: Difference) -> PlainLoss {
   PlainLoss {
@@ -75,13 +28,6 @@ fn plain_loss(loss: Difference) -> PlainLoss {
     wood: loss.wood.units,
     reason: loss.occasion.reason,
   }
-}
-
-fn Books.promises(self, date: Date) -> List<Promise> {
-  forecast.forecasts(Book.parse(@text).yard_on(date), date).map(one => {
-    draws = one.draws.map(draw => (draw.batch, draw.amount.units))
-    Promise { name: one.name, date: one.date, draws, uncounted: one.gaps.map(gap => gap.batch) }
-  })
 }
 
 fn Books.compare(self, date: Date) {
@@ -246,13 +192,6 @@ test "no entry makes joined wood dry early by months from before it was split" (
   }
 }
 
-// Returns the amount that `stock` shows under "Kept as" for this batch and measure.
-fn shown_as(text: Str, date: Date, name: Str, form: Form) -> Text? {
-  rows = table_of(stock.report(Book.parse(text).yard_on(date), date, :solid).text, "Batch")
-  kept = (try rows.first_where(row => row[0] == name))[5]
-  Text(try kept.split_text(", ").first_where(pile => pile.ends_with(" {form.name}")))
-}
-
 // This doesn't rest on the model: what `add` says is compared with `stock` before and after it.
 test "add tells of a batch's own factor just when it changes an amount in stock" (seed: u32) {
   set_time_limit(120s)
@@ -306,14 +245,6 @@ test "a report names every missing factor that would change it" (seed: u32) {
   }
 }
 
-// Returns what the orders report has in its Earliest column, by order.
-fn earliest_column(text: Str, date: Date) -> Map<Text, Text> {
-  lines = forecast.report(Book.parse(text).yard_on(date), date).text.lines()
-  from = lines[2].find_bytes("Earliest") else return Map()
-  to = lines[2].find_bytes("From") else panic("that's the next column")
-  Map.of(lines[3..], line => (Text(line.cut(' ').0), Text(line[from..min(to, line.size)].trim())))
-}
-
 // This doesn't rest on the rule for the mark: the factors are entered, to see what moves.
 test "a date or a shortfall that isn't unsure stays as missing factors are entered" (seed: u32) {
   set_time_limit(120s)
@@ -348,11 +279,6 @@ fn as_advised(text: Str, message: Str) -> Text? {
   advice = try message.cut_text("Enter: ").1
   entry = advice.replace("FACTOR", "0.03").replace("N months", "6 months")
   "{text}{adding.dated(entry, () => end_of_time)}\n"
-}
-
-fn refusal_of(text: Str) -> Text? {
-  _ = Book.parse(text).yard_on(end_of_time) catch bad { return bad.message }
-  none
 }
 
 fn warnings_of(text: Str, date: Date) -> Set<Text> {
@@ -401,95 +327,6 @@ test "sides stand for any amount, unless it's solid volume" (seed: u32) {
   }
 }
 
-// Names what's worth trying about an entry.
-fn features(step: Step) -> List<Text> {
-  match step {
-    :factor(_, _, _) => ["factor"]
-    :drying(_, _) => ["drying"]
-    :own_factor(_, _, _) => ["own factor"]
-    :own_drying(_, _) => ["own drying"]
-    :buy(_, _, _) => ["buy"]
-    :split(_, _, length, change) => ["split {length}cm", "split {shape(change)}"]
-    :move(_, change) => ["move {shape(change)}", "from {change.from.name}"]
-    :join(_, _) => ["join"]
-    :measure(_, _, _, _) => ["measure"]
-    :lose(_, part, _) => [if part is :all { "lose all" } else { "lose some" }]
-    :order(_, _) => ["order"]
-    :deliver(_, sent, _, _) => [if sent is none { "deliver the rest" } else { "deliver some" }]
-    :cancel(_) => ["cancel"]
-  }
-}
-
-fn shape(change: Change) -> Str {
-  match (change.taken, change.made) {
-    (:amount(_), some(_)) => "some into some"
-    (:amount(_), none) => "some"
-    (:all, some(_)) => "all into some"
-    (:all, none) => "all"
-    (:left_out, _) => "into some"
-  }
-}
-
-// The tests above would still pass if the dice drew little but entries that are refused.
-test "the random books have every sort of entry and forecast" {
-  set_time_limit(120s)
-  var seen = Set<Text>()
-  for seed in 0..20 {
-    var dice = Dice(u32(seed))
-    books = random_books(edit dice)
-    for entry in books.entries { seen.extend(features(entry.step)) }
-    for at, entry in books.entries {
-      :join(from, onto) = entry.step else continue
-      yard = replay(books.entries[..at], entry.date)
-      if yard.held(from, :bag40) + yard.held(from, :bag500) > 0 { _ = seen.add("join bags") }
-      if not yard.batches[from].is_dry(entry.date) { _ = seen.add("join wet wood") }
-      if yard.stock(onto) == 0 { _ = seen.add("join into an empty batch") }
-    }
-
-    if not books.entries.map(entry => entry.date).is_sorted() { _ = seen.add("backdated") }
-    for promise in books.yard.promises(books.last_day) {
-      start = max(books.last_day, books.yard.orders[promise.name].wanted_on else books.last_day)
-      if promise.date is some(date) and date > start { _ = seen.add("waits") }
-      if promise.date is none and promise.draws.size > 0 { _ = seen.add("short") }
-      if promise.uncounted.size > 0 { _ = seen.add("not counted") }
-      if promise.draws.size > 1 { _ = seen.add("several batches") }
-    }
-
-    for one in forecast.forecasts(Book.parse(books.text).yard_on(books.last_day), books.last_day) {
-      if one.is_unsure and one.gaps.is_empty() { _ = seen.add("unsure after another") }
-    }
-  }
-
-  expected = """
-    factor, drying, own factor, own drying, buy, measure, lose all, lose some, order, cancel
-    split 30cm, split 50cm, from stacked, from loose, from bag40, from bag500
-    split some into some, split some, split all into some, split all, split into some
-    move some into some, move some, move all into some, move all, move into some
-    deliver the rest, deliver some, backdated, waits, short, not counted, several batches
-    unsure after another, join, join bags, join wet wood, join into an empty batch
-    """
-  expect seen.keys().sorted().join(", ")
-    == expected.replace("\n", ", ").split_text(", ").list().sorted().join(", ")
-}
-
-// A random book with more figures and orders at its end, so that its plan has much to share out.
-fn busy_books(edit dice: Dice) -> Books {
-  var books = random_books(edit dice)
-  today = books.last_day
-  for at in 0..10 {
-    form = dice.packing()
-    expect books.enter(today, :factor(dice.wood(), form, dice.factor(form)))
-    expect books.enter(today, :drying(dice.wood(), dice.pick([0, 1, 2, 6, 6, 12])))
-    expect books.enter(today, :order("P{at}", dice.order(dice.day(today, 200))))
-  }
-
-  books
-}
-
-fn Books.plan(self, date: Date, loss: Int) -> Report {
-  planning.report(Book.parse(@text).yard_on(date), date, loss)
-}
-
 test "the plan agrees with a plain model" (seed: u32) {
   set_time_limit(120s)
   var dice = Dice(seed)
@@ -499,14 +336,6 @@ test "the plan agrees with a plain model" (seed: u32) {
     expect_report(books.plan(date, loss), plain_plan.plan(replay(books.entries, date), date, loss))
   }
 }
-
-// Returns the rows of the report's table that has this heading.
-fn table_of(report: Str, heading: Str) -> List<List<Text>> {
-  found = report.split_text("\n\n").first_where(part => part.starts_with(heading)) else return []
-  rows_of(found)[1..]
-}
-
-fn litres_of(cell: Str) -> Int { cell.replace(".", "").to_int() else panic("that's a volume") }
 
 // This doesn't rest on the model: the owner does as the printed plan says, and the book judges it.
 test "after the plan's work, every order can be delivered in full on its Ready day" (seed: u32) {
@@ -579,30 +408,4 @@ test "the logs last through the plan's work, if I buy what it says on its day" (
       expect logs + (if buy_by is some(day) and day <= row[0] { bought } else { 0 }) >= 0
     }
   }
-}
-
-// The plan's tests would still pass if nearly every order were unknown.
-test "the busy books have every sort of plan" {
-  set_time_limit(120s)
-  var seen = Set<Text>()
-  for seed in 0..20 {
-    var dice = Dice(u32(seed))
-    books = busy_books(edit dice)
-    for row in rows_of(books.plan(books.last_day, 0).text) {
-      last = row[row.size - 1]
-      if books.yard.orders.has(row[0]) {
-        _ = seen.add(match (books.yard.batches.has(last.cut(' ').0), last.contains("new wood")) {
-          (true, true) => "batches and new wood"
-          (true, false) => "batches"
-          (false, true) => "new wood"
-          (false, false) => last
-        })
-      } else if row[0] is "birch" | "alder" {
-        _ = seen.add(if row.size == 5 { "buy" } else { "{last} to buy" })
-      }
-    }
-  }
-
-  expect seen.keys().sorted().join(", ")
-    == "0.000 to buy, batches, batches and new wood, buy, new wood, unknown, unknown to buy"
 }

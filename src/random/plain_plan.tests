@@ -1,7 +1,7 @@
-// What the plan of a plain yard should say, written from the ticket. It calls none of the real
-// code, and finds its days by trying one after another.
+// What the plan of a plain yard should say, written from README.md and NOTES.md. It calls none of
+// the real code, and finds its days by trying one after another.
 import time { Date }
-import ./plain { Form, PlainBatch, PlainOrder, PlainYard, Wood, decimal }
+import ./plain { PlainBatch, PlainOrder, PlainYard, Wood, decimal }
 import ./printout { Printout }
 
 // `rest` is the order's new wood.
