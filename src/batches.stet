@@ -25,6 +25,16 @@ fn Figures.set(edit self, figure: Figure) {
   }
 }
 
+// Returns none if there's no factor for this measure.
+pub fn Figures.factor(self, measure: Measure) -> Factor? {
+  if measure is :solid { 1 } else { @factors.get(measure) }
+}
+
+// Returns when wood that was split on this day is dry, or none if there are no drying months.
+pub fn Figures.dry_on(self, split_on: SplitDate) -> Date? {
+  split_on.plus_months(try @drying_months)
+}
+
 pub fn Figures.lacks(self, figure: Figure) -> Bool {
   claim if figure is :factor(measure, _) {
     result == (@factors.get(measure) is none)
@@ -56,7 +66,7 @@ pub data Batch { name: Text, kind: Kind, split_on: SplitDate, figures: Figures }
 pub fn Batch.factor(self, measure: Measure) -> Factor? {
   claim if measure is :solid { result == 1 } else { result == @figures.factors.get(measure) }
 
-  if measure is :solid { 1 } else { @figures.factors.get(measure) }
+  @figures.factor(measure)
 }
 
 // Returns what this much of the batch's wood makes in a measure, or none if it has no such factor.
@@ -78,7 +88,7 @@ pub fn Batch.dry_on(self) -> Date? {
       and date.day == min(@split_on.day, time.days_in_month(date.year, date.month))
   }
 
-  @split_on.plus_months(try @figures.drying_months)
+  @figures.dry_on(@split_on)
 }
 
 pub fn Batch.is_dry(self, date: Date) -> Bool {

@@ -4,6 +4,7 @@ part proofs/forecast
 import time { Date }
 import ./batches { Batch, Kind }
 import ./measures { Amount }
+import ./missing { missing_drying, missing_factor }
 import ./orders { Order }
 import ./promises {
   are_gaps_found, drawn, first_day, has_gap, has_right_wood, is_dry_in_time, is_earliest,
@@ -11,7 +12,7 @@ import ./promises {
 }
 import ./report { Report }
 import ./schedule { Lot, last_day, reserve, usable }
-import ./yard { Yard, missing_drying, missing_factor }
+import ./yard { Yard }
 
 // Some of an order, in the order's measure.
 pub data Draw { batch: Text, amount: Amount }

@@ -1,8 +1,9 @@
 // Wood that's yet to be split: which figures it needs, when it will do, and when to split it.
 import time { Date }
 import ./batches { Batch, Figures, Kind, SplitDate }
+import ./missing { missing_standard_drying, missing_standard_factor }
 import ./orders { Order }
-import ./yard { Yard, missing_drying, missing_factor }
+import ./yard { Yard }
 
 const last_split_day: SplitDate = Date { year: 9899, month: 12, day: 31 }
 
@@ -29,25 +30,35 @@ pub spec fn lacks_figure(figures: Figures, order: Order) -> Bool {
     or (order.needs_dry and figures.drying_months is none)
 }
 
-// The batch that splitting this kind of wood today would make. It's named after its kind.
-pub fn split_today(yard: Yard, kind: Kind, today: SplitDate) -> Batch {
-  figures = yard.batches.standards.get(kind) else Figures {}
-  Batch { name: "{kind}", kind, split_on: today, figures }
+// Wood as it would be if it were split today, with the figures of its species and length.
+pub data Fresh { split_on: SplitDate, figures: Figures }
+
+pub fn split_today(yard: Yard, kind: Kind, today: SplitDate) -> Fresh {
+  Fresh { split_on: today, figures: yard.batches.standards.get(kind) else Figures {} }
 }
 
+// Returns none if it has no drying months.
+pub fn Fresh.dry_on(self) -> Date? { @figures.dry_on(@split_on) }
+
 // Returns a warning for each figure that the order needs and this new wood lacks.
-pub fn missing_figures(fresh: Batch, order: Order) -> List<Text> {
+pub fn missing_figures(fresh: Fresh, order: Order) -> List<Text> {
   claim result.is_empty() == not lacks_figure(fresh.figures, order)
 
   var warnings = List<Text>()
-  if fresh.factor(order.measure) is none { warnings.push(missing_factor(fresh, order.measure)) }
-  if order.needs_dry and fresh.dry_on() is none { warnings.push(missing_drying(fresh)) }
+  if fresh.figures.factor(order.measure) is none {
+    warnings.push(missing_standard_factor(order.kind, order.measure, fresh.split_on))
+  }
+
+  if order.needs_dry and fresh.dry_on() is none {
+    warnings.push(missing_standard_drying(order.kind, fresh.split_on))
+  }
+
   warnings
 }
 
 // Returns the first day, from today or the day that it's wanted, on which wood that's split today
 // will do for the order.
-pub fn ready_on(fresh: Batch, order: Order) -> Date {
+pub fn ready_on(fresh: Fresh, order: Order) -> Date {
   claim is_ready_day(fresh.figures, order, fresh.split_on, result)
 
   from: Date = if order.needs_dry {
@@ -60,7 +71,7 @@ pub fn ready_on(fresh: Batch, order: Order) -> Date {
 }
 
 // Returns the last day on which wood can be split that will do for the order by `ready_on`.
-pub fn split_by(fresh: Batch, order: Order) -> SplitDate {
+pub fn split_by(fresh: Fresh, order: Order) -> SplitDate {
   claim is_last_day(fresh.figures, order, ready_on(fresh, order), result)
 
   // I'm never told to split wood on a day that has passed.

@@ -5,8 +5,8 @@ const birch = Kind { species: "birch", length: 50 }
 
 fn day(text: Str) -> Date { Date.parse(text) else panic("that's a date") }
 
-fn fresh_on(today: Str, drying_months: Months?) -> Batch {
-  Batch { name: "{birch}", kind: birch, split_on: day(today), figures: Figures { drying_months } }
+fn fresh_on(today: Str, drying_months: Months?) -> Fresh {
+  Fresh { split_on: day(today), figures: Figures { drying_months } }
 }
 
 fn order_for(wanted_on: Date?, needs_dry: Bool, measure: Measure = :solid) -> Order {

@@ -2,16 +2,18 @@
 part proofs/sharing
 
 import time { Date }
-import ./batches { Batch, Kind, SplitDate }
+import ./batches { Kind, SplitDate }
 import ./forecast {
   Draw, are_lots, date_is_right, draws_of, is_drawn_from, is_taken_out, lots_follow,
   lots_to_draw_on, none_is_overdrawn, other_lots_stay, supply_is_whole, supply_of,
 }
 import ./measures { Amount, Solid, to_solid }
-import ./new_wood { is_ready_day, lacks_figure, missing_figures, ready_on, split_by, split_today }
+import ./new_wood {
+  Fresh, is_ready_day, lacks_figure, missing_figures, ready_on, split_by, split_today, will_do,
+}
 import ./orders { Order }
 import ./plan_rules {
-  as_forecast, as_forecasts, figures_of, is_early, is_filled, is_served, is_unknown, takes_all,
+  as_forecast, as_forecasts, figures_of, is_filled, is_served, is_unknown, takes_all,
 }
 import ./promises { first_day, has_right_wood, left }
 import ./schedule { Lot, reserve_on }
@@ -23,8 +25,8 @@ pub data NewWood { kind: Kind, amount: Amount, wood: Solid, split_by: SplitDate 
 // The wood that the plan gives one order.
 pub data Allotment { name: Text, order: Order, ready: Date, draws: List<Draw>, new_wood: NewWood? }
 
-// An open order, with the batch that splitting its kind of wood today would make.
-pub data Request { name: Text, order: Order, fresh: Batch }
+// An open order, with its kind of wood as it would be if it were split today.
+pub data Request { name: Text, order: Order, fresh: Fresh }
 
 // Lists the open orders as they were placed.
 pub fn requests(yard: Yard, today: SplitDate) -> List<Request> {
@@ -133,7 +135,7 @@ pub fn allotments(yard: Yard, today: SplitDate) -> List<Allotment> {
 fn early_date(lots: [Lot], request: Request) -> Date? {
   claim if result is some(date) {
     request.order.needs_dry
-      and not request.fresh.is_dry(date)
+      and not will_do(request.fresh.figures, request.order, request.fresh.split_on, date)
       and date.day_number() >= first_day(request.order, request.fresh.split_on)
       and supply_of(lots, request.order, date.day_number()) >= request.order.due
       and every day in first_day(request.order, request.fresh.split_on)..date.day_number() {
@@ -144,7 +146,7 @@ fn early_date(lots: [Lot], request: Request) -> Date? {
   (order, fresh) = (request.order, request.fresh)
   if not order.needs_dry { return none }
   date = Date.from_day_number(try schedule.plan(lots, order, order.start(fresh.split_on)).day)
-  if fresh.is_dry(date) { none } else { date }
+  if fresh.dry_on() is some(dry_on) and dry_on <= date { none } else { date }
 }
 
 // Gives an order all that it can have of the lots on its Ready day, and new wood for the rest.
@@ -168,7 +170,8 @@ fn allot(edit lots: List<Lot>, request: Request, ready: Date) -> Allotment {
 
 fn new_wood_for(request: Request, amount: Amount) -> NewWood {
   (order, fresh) = (request.order, request.fresh)
-  factor = fresh.factor(order.measure) else panic("an order that lacks a figure isn't planned")
+  factor =
+    fresh.figures.factor(order.measure) else panic("an order that lacks a figure isn't planned")
   wood = to_solid(amount, factor)
   NewWood { kind: order.kind, amount, wood, split_by: split_by(fresh, order) }
 }

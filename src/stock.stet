@@ -3,8 +3,9 @@ import time { Date }
 import ./batches { Batch, Kind }
 import ./ledger { Pile }
 import ./measures { Amount, Measure, Solid, from_solid }
+import ./missing { missing_drying, missing_factor }
 import ./report { Report }
-import ./yard { Yard, missing_drying, missing_factor }
+import ./yard { Yard }
 
 // A batch that has wood. `amount` is none if it has no factor for the report's measure.
 data Holding { name: Text, kind: Kind, is_dry: Bool, amount: Amount? }

@@ -5,6 +5,7 @@ import ./effects
 import ./entries { Delivery, Entry, Join, Move, Source, Split, Subject, Target }
 import ./ledger { Ledger, Occasion, Pile, Reason }
 import ./measures { Amount, Factor, Measure, Solid, from_solid, solid_text, to_solid }
+import ./missing { missing_drying, missing_factor }
 import ./orders { Order }
 import ./words { Quantity, mistake }
 
@@ -95,19 +96,6 @@ pub fn Yard.apply(edit self, entry: Entry) {
     :deliver(delivery) => @deliver(delivery, entry.date)
     :cancel(name) => @cancel(name)
   }
-}
-
-pub fn missing_factor(batch: Batch, measure: Measure) -> Text {
-  missing(batch, "{measure} factor", "factor {batch.kind} {measure} FACTOR")
-}
-
-pub fn missing_drying(batch: Batch) -> Text {
-  missing(batch, "drying months", "drying {batch.kind} N months")
-}
-
-// With no date the entry would be for today, which is too late for whatever needed it earlier.
-fn missing(batch: Batch, figure: Str, entry: Str) -> Text {
-  "{batch.name} has no {figure} by this date. Enter: {batch.split_on} {entry}"
 }
 
 fn Yard.batch(self, name: Str) -> read Batch {
