@@ -4,11 +4,12 @@
 import time { Date }
 import ./batches { Batch, Figure, Figures, Kind, Months, is_set }
 import ./entries { Action, Delivery, Entry, Join, Portion, Source, Split, Target }
-import ./ledger { Difference, Occasion, Pile }
+import ./ledger { Ledger, Occasion, Pile }
 import ./measures { Amount, Factor, Measure, Solid }
 import ./orders { Order }
+import ./origins { Origin, Origins }
 import ./words { Quantity }
-import ./yard { Origin, Yard }
+import ./yard { Yard }
 
 pub spec fn is_applied(before: Yard, after: Yard, entry: Entry) -> Bool {
   date = entry.date
@@ -62,7 +63,7 @@ pub spec fn are_batches_kept(before: Yard, after: Yard, action: Action) -> Bool 
   }
 }
 
-spec fn origins_of(yard: Yard, name: Text) -> [Origin] { yard.origins.get(name) else [] }
+spec fn origins_of(yard: Yard, name: Text) -> [Origin] { yard.origins.by_batch.get(name) else [] }
 
 pub spec fn are_origins_kept(before: Yard, after: Yard, entry: Entry) -> Bool {
   match entry.action {
@@ -70,7 +71,8 @@ pub spec fn are_origins_kept(before: Yard, after: Yard, entry: Entry) -> Bool {
       and origin.split_on == entry.date
       and origin.dry_on is none
       and every other: Text {
-        other == split.batch or after.origins.get(other) == before.origins.get(other)
+        other == split.batch
+          or after.origins.by_batch.get(other) == before.origins.by_batch.get(other)
       }
     :join(join) => are_origins_joined(before, after, join)
     else => identical(after.origins, before.origins)
@@ -88,7 +90,7 @@ pub spec fn are_origins_joined(before: Yard, after: Yard, join: Join) -> Bool {
     and every other: Text {
       other == join.source
         or other == join.target
-        or after.origins.get(other) == before.origins.get(other)
+        or after.origins.by_batch.get(other) == before.origins.by_batch.get(other)
     }
 }
 
@@ -104,8 +106,14 @@ pub spec fn is_younger_wood_dry_no_sooner(yard: Yard, name: Text, date: Date) ->
   }
 }
 
-pub spec fn hurries_younger_wood(yard: Yard, batch: Batch, months: Months, date: Date) -> Bool {
-  yard.ledger.stock(batch.name) > 0 and any origin in origins_of(yard, batch.name) {
+pub spec fn hurries_younger_wood(
+  origins: Origins,
+  ledger: Ledger,
+  batch: Batch,
+  months: Months,
+  date: Date,
+) -> Bool {
+  ledger.stock(batch.name) > 0 and any origin in (origins.by_batch.get(batch.name) else []) {
     origin.split_on > batch.split_on
       and origin.dry_on is some(dry_on)
       and date < dry_on
@@ -119,7 +127,10 @@ pub spec fn hurries_younger_wood(yard: Yard, batch: Batch, months: Months, date:
 pub spec fn is_settable(yard: Yard, name: Text, figure: Figure, date: Date) -> Bool {
   batch = yard.batches.by_name.get(name) else return false
   if yard.logs.has(name) { return false }
-  if figure is :drying(months) { return not hurries_younger_wood(yard, batch, months, date) }
+  if figure is :drying(months) {
+    return not hurries_younger_wood(yard.origins, yard.ledger, batch, months, date)
+  }
+
   :factor(:bags(litres), factor) = figure else return true
   wood = yard.ledger.held(Pile { name, measure: :bags(litres) })
   wood.units * factor.units == wood.units * (batch.figures.factors.get(:bags(litres)) else 0).units

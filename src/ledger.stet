@@ -94,6 +94,8 @@ pub fn Ledger.measures_of(self, name: Str) -> List<Measure> {
   measures
 }
 
+pub fn Ledger.has_wood(self, name: Str) -> Bool { not @measures_of(name).is_empty() }
+
 pub fn Ledger.buy(edit self, pile: Pile, wood: Solid) {
   require wood >= 0
   claim if succeeds {

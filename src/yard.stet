@@ -1,25 +1,21 @@
 // The state of the yard, and what each entry of the book does to it.
 import time { Date }
-import ./batches { Batch, Batches, Figure, Kind, Months, SplitDate }
+import ./batches { Batch, Batches, Figure, Kind, SplitDate }
 import ./effects
 import ./entries { Delivery, Entry, Join, Move, Source, Split, Subject, Target }
 import ./ledger { Ledger, Occasion, Pile, Reason }
 import ./measures { Amount, Factor, Measure, Solid, from_solid, solid_text, to_solid }
 import ./missing { missing_drying, missing_factor }
 import ./orders { Order }
+import ./origins { Origins, check_dries_in_time }
 import ./words { Quantity, mistake }
-
-// The wood of one splitting, in whichever batch it is now. `dry_on` is the day on which it was to
-// be dry just before it was first joined with drying months, and is none until then.
-pub data Origin { split_on: SplitDate, dry_on: Date? = none }
 
 pub type Yard {
   // The species of each lot of logs that was bought.
   pub readonly logs: Map<Text, Text> = Map(),
   pub readonly batches: Batches = Batches.new(),
   pub readonly ledger: Ledger = Ledger.new(),
-  // What's gone into each batch since it was last empty. The book can't tell which of it has left.
-  pub readonly origins: Map<Text, List<Origin>> = Map(),
+  pub readonly origins: Origins = Origins.new(),
   // In the order in which they were placed.
   pub readonly orders: Map<Text, Order> = Map(),
 }
@@ -142,28 +138,11 @@ fn Yard.set_figure(edit self, subject: Subject, figure: Figure, date: Date) {
         fail mistake("{name} has such bags filled, and a new factor would change their count")
       }
 
-      if figure is :drying(months) { @check_own_months(batch, months, date) }
+      if figure is :drying(months) { @origins.check_own_months(batch, months, date, @ledger) }
       @batches.set_own(name, figure)
     }
   }
 }
-
-// A batch's months count from its own day of splitting, so they say nothing of younger wood in it.
-fn Yard.check_own_months(self, batch: Batch, months: Months, date: Date) {
-  claim fails == effects.hurries_younger_wood(self, batch, months, date)
-
-  younger = @origins[batch.name].filter(origin => origin.split_on > batch.split_on)
-  dry_on = younger.filter_map(origin => origin.dry_on).max() else return
-  counted_on = batch.split_on.plus_months(months) else panic("that's before the calendar ends")
-  if dry_on > date and dry_on > counted_on and @has_wood(batch.name) {
-    fail mistake(
-      "{batch.name} has taken in wood that was split later and isn't dry until {dry_on}, "
-        + "but these months would count it as dry sooner"
-    )
-  }
-}
-
-fn Yard.has_wood(self, name: Str) -> Bool { not @ledger.measures_of(name).is_empty() }
 
 fn Yard.buy(edit self, logs: Str, species: Str, wood: Solid) {
   @check_name_is_free(logs)
@@ -179,7 +158,7 @@ fn Yard.split(edit self, split: Split, date: Date) {
   split_on = SplitDate.of(date) else fail mistake("wood has to be split before the year 9900")
   @check_name_is_free(split.batch)
   @batches.start(split.batch, Kind { species, length: split.length }, split_on)
-  @origins[split.batch] = [Origin { split_on }]
+  @origins.start(split.batch, split_on)
   occasion = Occasion { date, activity: :splitting, reason: split.reason }
   @transfer(split.logs, split.source, split.batch, split.target, occasion)
 }
@@ -203,7 +182,7 @@ fn Yard.join(edit self, join: Join, date: Date) {
   measures = @ledger.measures_of(join.source)
   check_can_join(source, target, measures)
   check_dries_in_time(source, target, date)
-  @hand_over_origins(join, source.dry_on())
+  @origins.hand_over(join, source.dry_on(), @ledger)
   for at, measure in measures {
     invariant @ledger.in_yard() == (old @ledger).in_yard()
     invariant every name: Text {
@@ -223,15 +202,6 @@ fn Yard.join(edit self, join: Join, date: Date) {
   }
 }
 
-// `dry_on` is the source's. This has to come before its wood is moved.
-fn Yard.hand_over_origins(edit self, join: Join, dry_on: Date?) {
-  moved =
-    @origins[join.source].map(origin => Origin { ..origin, dry_on: origin.dry_on else dry_on })
-  @origins[join.source] = []
-  if not @has_wood(join.target) { @origins[join.target].clear() }
-  @origins[join.target].append(moved)
-}
-
 // `measures` are those in which the source has wood.
 fn check_can_join(source: Batch, target: Batch, measures: [Measure]) {
   if source.name == target.name { fail mistake("{source.name} can't be joined into itself") }
@@ -246,24 +216,6 @@ fn check_can_join(source: Batch, target: Batch, measures: [Measure]) {
     if source.factor(measure) != factor {
       fail mistake("{source.name} has filled {measure}, for which {target.name} has another factor")
     }
-  }
-}
-
-// Joined wood counts as dry when its new batch does. It has to be dry by then, or an order for dry
-// wood could get it wet.
-fn check_dries_in_time(source: Batch, target: Batch, date: Date) {
-  if source.is_dry(date) { return }
-  match (source.dry_on(), target.dry_on()) {
-    (some(dry_on), some(counted_on)) => if dry_on > counted_on {
-      fail mistake(
-        "{source.name} isn't dry until {dry_on}, but in {target.name} it would count as dry sooner. "
-          + "Join the drier batch into the wetter one, or wait until then"
-      )
-    }
-    // Both will get the first drying months that are entered for their kind.
-    (none, none) if source.split_on <= target.split_on => {}
-    (none, _) => fail mistake(missing_drying(source))
-    (_, none) => fail mistake(missing_drying(target))
   }
 }
 
