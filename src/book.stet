@@ -1,6 +1,6 @@
 // The yard book: a text with an entry on each line, from which all else is worked out.
 import time { Date }
-import ./batches { Figure, Kind }
+import ./batches { Kind }
 import ./entries { Entry }
 import ./ledger { Difference, Pile }
 import ./measures { Amount, Measure, from_solid }
@@ -8,9 +8,15 @@ import ./yard { Yard }
 
 pub data BadLine { line: Int, message: Text }
 
-// `mistake` is one that only the whole book shows. Like any other, it stops no earlier day's
-// report.
-data Line { number: Int, entry: Entry, opens_day: Bool = false, mistake: Text? = none }
+data Line {
+  number: Int,
+  entry: Entry,
+  // It counts before the other entries of its day.
+  opens_day: Bool = false,
+  // A mistake that only the whole book shows. It's reported when the line is applied, so it stops
+  // no report for an earlier day.
+  mistake: Text? = none,
+}
 
 fn Line.apply_to(self, edit yard: Yard) {
   if @mistake is some(message) { fail BadLine { line: @number, message } }
@@ -20,6 +26,7 @@ fn Line.apply_to(self, edit yard: Yard) {
 // The entries in the order in which they count.
 pub type Book { lines: List<Line> }
 
+// Fails at a line that can't be read, whatever its date, so such a line stops every report.
 pub fn Book.parse(text: Str) -> Book {
   var lines = List<Line>()
   for index, line in text.trim_prefix("\u{feff}").lines() {
@@ -46,15 +53,8 @@ fn mark_batches_named_as_species(edit lines: List<Line>) {
     :figure(:kind(kind, name), figure) = line.entry.action else continue
     if batch_names.has(name) and not bought.has(kind.species) {
       line.mistake = "{name} is a batch, and not a species, so leave out the length. "
-        + "Write: {own_entry(name, figure)}"
+        + "Write: {entries.own_figure_text(name, figure)}"
     }
-  }
-}
-
-fn own_entry(batch: Str, figure: Figure) -> Text {
-  match figure {
-    :factor(measure, factor) => "factor {batch} {measure} {factor.text().without_trailing_zeros()}"
-    :drying(months) => "drying {batch} {months} months"
   }
 }
 

@@ -63,6 +63,22 @@ pub table Verb | form: Str {
   cancel       | "ORDER"
 }
 
+// These write an entry, without its date, for a message that says what to enter. They take text, so
+// that a word such as FACTOR can stand in for what the owner has to fill in.
+pub fn factor_text(subject: Str, measure: Measure, factor: Str) -> Text {
+  "factor {subject} {measure} {factor}"
+}
+
+pub fn drying_text(subject: Str, months: Str) -> Text { "drying {subject} {months} months" }
+
+// Writes the entry that gives one batch this figure.
+pub fn own_figure_text(batch: Str, figure: Figure) -> Text {
+  match figure {
+    :factor(measure, factor) => factor_text(batch, measure, factor.text().without_trailing_zeros())
+    :drying(months) => drying_text(batch, "{months}")
+  }
+}
+
 // Returns none for a line that's blank or has only a comment.
 pub fn parse(line: Str) -> Entry? {
   var words = Words(line)

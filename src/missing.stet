@@ -2,6 +2,7 @@
 // the reports' warnings use the same words.
 import time { Date }
 import ./batches { Batch, Kind }
+import ./entries { drying_text, factor_text }
 import ./measures { Measure }
 
 pub fn missing_factor(batch: Batch, measure: Measure) -> Text {
@@ -22,11 +23,11 @@ pub fn missing_standard_drying(kind: Kind, today: Date) -> Text {
 }
 
 fn ask_for_factor(name: Str, kind: Kind, measure: Measure, split_on: Date) -> Text {
-  ask(name, "{measure} factor", split_on, "factor {kind} {measure} FACTOR")
+  ask(name, "{measure} factor", split_on, factor_text("{kind}", measure, "FACTOR"))
 }
 
 fn ask_for_drying(name: Str, kind: Kind, split_on: Date) -> Text {
-  ask(name, "drying months", split_on, "drying {kind} N months")
+  ask(name, "drying months", split_on, drying_text("{kind}", "N"))
 }
 
 // With no date the entry would be for today, which is too late for whatever needed it earlier.
