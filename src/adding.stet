@@ -1,13 +1,14 @@
 // Adds an entry to the text of a book, if the whole book still holds with it.
 import time { Date }
 import unicode
-import ./book { Book, Effect, Resizing }
-import ./measures { solid_text }
+import ./book { Book }
+import ./receipt { Receipt }
+import ./yard { Yard }
 
 pub data NotAdded { message: Text }
 
 // The book's new text, and what to tell the owner.
-pub data Added { book: Text, receipt: Text }
+pub data Added { book: Text, receipt: Receipt }
 
 // An entry that doesn't begin with a date is for today. Only then is `today` called, since it can
 // fail.
@@ -40,29 +41,24 @@ pub fn add(text: Str, line: Str) -> Added {
   if not text.is_empty() and not text.ends_with("\n") { longer.add("\n") }
   number = longer.count("\n") + 1
   longer.add("{line}\n")
-  effect = Book.parse(longer).check(number) catch bad {
+  receipt = check(Book.parse(longer), number, line) catch bad {
     place = if bad.line == number { "" } else { "line {bad.line} wouldn't hold: " }
     fail NotAdded { message: place + bad.message }
   }
 
-  Added { book: longer, receipt: "Added line {number}: {line}\n" + effect_text(effect) }
+  Added { book: longer, receipt }
 }
 
-fn effect_text(effect: Effect) -> Text {
-  var text = ""
-  for loss in effect.losses {
-    text.add("Lost {solid_text(loss.wood)} solid m³: {loss.occasion.reason else "unexplained"}\n")
+// Checks every entry, whatever its date, and returns the receipt for the one on this line.
+fn check(book: Book, number: Int, typed: Str) -> Receipt {
+  var yard = Yard.new(), receipt = Receipt(number, typed)
+  for line in book.lines {
+    if line.number == number {
+      receipt.apply_and_note(line, edit yard)
+    } else {
+      line.apply_to(edit yard)
+    }
   }
 
-  for surplus in effect.surpluses {
-    text.add("That's {solid_text(surplus.wood)} solid m³ above the book, and isn't added to it\n")
-  }
-
-  if effect.resizing is some(Resizing { pile, before, after }) {
-    (was, now) = (pile.measure.figure(before), pile.measure.figure(after))
-    text.add("{pile.name}'s {was} {pile.measure} now count as {now} {pile.measure}. ")
-    text.add("If you measured that wood, measure it again\n")
-  }
-
-  text
+  receipt
 }

@@ -2,13 +2,12 @@
 import time { Date }
 import ./batches { Kind }
 import ./entries { Entry }
-import ./ledger { Difference, Pile }
-import ./measures { Amount, Measure, from_solid }
+import ./measures { Measure }
 import ./yard { Yard }
 
 pub data BadLine { line: Int, message: Text }
 
-data Line {
+pub data Line {
   number: Int,
   entry: Entry,
   // It counts before the other entries of its day.
@@ -18,13 +17,13 @@ data Line {
   mistake: Text? = none,
 }
 
-fn Line.apply_to(self, edit yard: Yard) {
+pub fn Line.apply_to(self, edit yard: Yard) {
   if @mistake is some(message) { fail BadLine { line: @number, message } }
   yard.apply(@entry) catch e { fail BadLine { line: @number, message: e.message } }
 }
 
 // The entries in the order in which they count.
-pub type Book { lines: List<Line> }
+pub type Book { pub readonly lines: List<Line> }
 
 // Fails at a line that can't be read, whatever its date, so such a line stops every report.
 pub fn Book.parse(text: Str) -> Book {
@@ -89,40 +88,4 @@ pub fn Book.yard_on(self, date: Date) -> Yard {
 // Returns the line number of the earliest entry that's dated after this day.
 pub fn Book.first_line_after(self, date: Date) -> Int? {
   @lines.first_where(line => line.entry.date > date)?.number
-}
-
-// A pile that has the same wood as before, but is shown as another amount.
-pub data Resizing { pile: Pile, before: Amount, after: Amount }
-
-// What one entry found to be missing or over, and what it resized.
-pub data Effect {
-  losses: List<Difference> = [],
-  surpluses: List<Difference> = [],
-  resizing: Resizing? = none,
-}
-
-// Returns what this entry would resize, if it's a batch's own factor and were to be applied next.
-fn resizing_by(entry: Entry, yard: Yard) -> Resizing? {
-  :figure(:batch(name), :factor(measure, factor)) = entry.action else return none
-  pile = Pile { name, measure }
-  wood = yard.ledger.held(pile)
-  before = try (try yard.batches.by_name.get(name)).convert(wood, measure)
-  after = from_solid(wood, measure, factor)
-  if after == before { none } else { Resizing { pile, before, after } }
-}
-
-// Checks every entry, whatever its date, and returns the effect of the one on this line.
-pub fn Book.check(self, number: Int) -> Effect {
-  var yard = Yard.new(), effect = Effect {}
-  for line in @lines {
-    (losses, surpluses) = (yard.ledger.losses.size, yard.ledger.surpluses.size)
-    if line.number == number { effect.resizing = resizing_by(line.entry, yard) }
-    line.apply_to(edit yard)
-    if line.number == number {
-      effect.losses.extend(yard.ledger.losses[losses..])
-      effect.surpluses.extend(yard.ledger.surpluses[surpluses..])
-    }
-  }
-
-  effect
 }

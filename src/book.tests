@@ -1,3 +1,5 @@
+import ./adding { NotAdded }
+
 const new_year = Date { year: 2027, month: 1, day: 1 }
 
 test "entries count in date order, up to the day that's asked for" {
@@ -98,12 +100,13 @@ test "a figure that names a batch is for it, or for a species that's bought, or 
     and message.ends_with("Write: {verb} {batch.text} {figure}")
 }
 
-test "a figure that names a batch as its species stops no report for an earlier day" {
-  book = Book.parse("""
+test "a figure that names a batch as its species stops add, but no earlier day's report" {
+  text = """
     2026-03-01 buy L1 birch 7 solid
     2026-03-01 split L1 all solid into B1 50cm stacked
     2027-01-02 drying B1 50cm 12 months
-    """)
-  expect book.yard_on(new_year).ledger.in_yard() == 7
-  expect book.check(1) fails BadLine { line: 3, .. }
+    """
+  expect Book.parse(text).yard_on(new_year).ledger.in_yard() == 7
+  expect adding.add(text, "2026-03-02 buy L2 birch 1 solid") fails NotAdded { message }
+    and message.starts_with("line 3 wouldn't hold: B1 is a batch")
 }

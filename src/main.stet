@@ -90,8 +90,7 @@ fn add_entry(file: cli.File, entry: Str) {
   io.update(path, saved => {
     text = (saved else []).utf8() else fail io.error(path, :not_utf8)
     added = adding.add(text, line)
-    receipt = added.receipt
-    if saved is none { receipt.add("Started a new book: {file.text()}\n") }
+    receipt = added.receipt.text(new_book: if saved is none { file.text() } else { none })
     added.book.into_bytes()
   })
 

@@ -46,7 +46,8 @@ test "add tells of a batch's own factor just when it changes an amount in stock"
         else => ""
       }
 
-      expect added.receipt == "Added line {books.entries.size + 1}: {line}\n{told}"
+      expect added.receipt.text(new_book: none)
+        == "Added line {books.entries.size + 1}: {line}\n{told}"
     }
   }
 }
