@@ -11,7 +11,7 @@ import ./promises {
   is_uncounted, left, share, supply,
 }
 import ./report { Report }
-import ./schedule { Lot, last_day, reserve, usable }
+import ./schedule { Spare, last_day, reserve, usable }
 import ./yard { Yard }
 
 // Some of an order, in the order's measure.
@@ -54,11 +54,13 @@ pub fn forecasts(yard: Yard, today: Date) -> List<Forecast> {
       == (not forecast.gaps.is_empty() or has_gap(result[..at], forecast.order.kind))
   }
 
-  var lots_by_kind = lots_to_draw_on(yard, today), all = List<Forecast>()
+  var spares_by_kind = spares_to_draw_on(yard, today), all = List<Forecast>()
   var unsure_kinds = Set<Kind>()
   for name, order in yard.orders {
-    // Each kind's lots are its batches, with the wood that the orders so far have left.
-    invariant every kind: Kind { are_lots(lots_by_kind.get(kind) else [], kind, yard, all) }
+    // Each kind's spares are its batches, with the wood that the orders so far have left.
+    invariant every kind: Kind {
+      are_spares(spares_by_kind.get(kind) else [], kind, yard, all)
+    }
 
     invariant every kind: Kind { unsure_kinds.has(kind) == has_gap(all, kind) }
 
@@ -68,20 +70,26 @@ pub fn forecasts(yard: Yard, today: Date) -> List<Forecast> {
       == yard.orders.entry_list().filter(one => one.value.due > 0).map(one => one.key)
 
     if order.due == 0 { continue }
-    spec before = lots_by_kind
+    spec before = spares_by_kind
     follows_gap = unsure_kinds.has(order.kind)
     forecast =
-      serve(edit lots_by_kind.get_or_insert(order.kind, []), name, order, today, follows_gap)
+      serve(edit spares_by_kind.get_or_insert(order.kind, []), name, order, today, follows_gap)
     proof wood_is_right(before.get(order.kind) else [], yard, all, forecast)
     proof date_is_right(before.get(order.kind) else [], yard, all, forecast, today)
     proof gaps_are_right(before.get(order.kind) else [], yard, all, forecast)
-    proof lots_follow(before.get(order.kind) else [], lots_by_kind[order.kind], yard, all, forecast)
+    proof spares_follow(
+      before.get(order.kind) else [],
+      spares_by_kind[order.kind],
+      yard,
+      all,
+      forecast,
+    )
     prove every kind: Kind {
       if kind != order.kind {
-        are_lots(before.get(kind) else [], kind, yard, all + [forecast])
+        are_spares(before.get(kind) else [], kind, yard, all + [forecast])
       }
     } by {
-      other_lots_stay(before.get(kind) else [], kind, yard, all, forecast)
+      other_spares_stay(before.get(kind) else [], kind, yard, all, forecast)
     }
 
     if forecast.is_unsure { _ = unsure_kinds.add(order.kind) }
@@ -89,95 +97,95 @@ pub fn forecasts(yard: Yard, today: Date) -> List<Forecast> {
   }
 
   prove every _, batch in yard.batches.by_name { left(yard, all, batch) >= 0 } by {
-    none_is_overdrawn(lots_by_kind.get(batch.kind) else [], yard, all, batch)
+    none_is_overdrawn(spares_by_kind.get(batch.kind) else [], yard, all, batch)
   }
 
   all
 }
 
-// Dates one order from the lots of its kind, and takes its wood out of them.
+// Dates one order from the spares of its kind, and takes its wood out of them.
 fn serve(
-  edit lots: List<Lot>,
+  edit spares: List<Spare>,
   name: Str,
   order: Order,
   today: Date,
   follows_gap: Bool,
 ) -> Forecast {
-  proved require lots.all_distinct(lot => lot.batch.name)
+  proved require spares.all_distinct(spare => spare.batch.name)
   claim result.name == name and result.order == order
-  claim is_drawn_from(old lots, result)
-  claim is_taken_out(old lots, lots, result)
-  claim is_earliest_for(old lots, result, today)
-  claim are_gaps_of(old lots, result)
+  claim is_drawn_from(old spares, result)
+  claim is_taken_out(old spares, spares, result)
+  claim is_earliest_for(old spares, result, today)
+  claim are_gaps_of(old spares, result)
   claim result.is_unsure == (follows_gap or not result.gaps.is_empty())
 
-  gaps = lots.filter_map(lot => gap(lot, order))
-  reservation = reserve(edit lots, order, order.start(today))
+  gaps = spares.filter_map(spare => gap(spare, order))
+  reservation = reserve(edit spares, order, order.start(today))
   date = reservation.day.map(day => Date.from_day_number(day))
   is_unsure = follows_gap or not gaps.is_empty()
-  Forecast { name, order, date, draws: draws_of(lots, reservation.amounts), gaps, is_unsure }
+  Forecast { name, order, date, draws: draws_of(spares, reservation.amounts), gaps, is_unsure }
 }
 
-pub fn draws_of(lots: [Lot], amounts: [Amount]) -> List<Draw> {
-  proved require amounts.size == lots.size, every amount in amounts { amount >= 0 }
-  proved require lots.all_distinct(lot => lot.batch.name)
-  claim every at, lot in lots { drawn(result, lot.batch.name) == amounts[at] }
+pub fn draws_of(spares: [Spare], amounts: [Amount]) -> List<Draw> {
+  proved require amounts.size == spares.size, every amount in amounts { amount >= 0 }
+  proved require spares.all_distinct(spare => spare.batch.name)
+  claim every at, spare in spares { drawn(result, spare.batch.name) == amounts[at] }
   claim result.sum(draw => draw.amount) == amounts.sum()
   claim every draw in result {
-    any at, lot in lots {
-      draw.batch == lot.batch.name and draw.amount == amounts[at] > 0
+    any at, spare in spares {
+      draw.batch == spare.batch.name and draw.amount == amounts[at] > 0
     }
   }
 
   var draws = List<Draw>()
   for at, amount in amounts {
-    invariant every other, lot in lots {
-      drawn(draws, lot.batch.name) == if other < at { amounts[other] } else { 0 }
+    invariant every other, spare in spares {
+      drawn(draws, spare.batch.name) == if other < at { amounts[other] } else { 0 }
     }
 
-    if amount > 0 { draws.push(Draw { batch: lots[at].batch.name, amount }) }
+    if amount > 0 { draws.push(Draw { batch: spares[at].batch.name, amount }) }
   }
 
   draws
 }
 
-pub fn lots_to_draw_on(yard: Yard, today: Date) -> Map<Kind, List<Lot>> {
-  claim every kind: Kind { are_lots(result.get(kind) else [], kind, yard, []) }
+pub fn spares_to_draw_on(yard: Yard, today: Date) -> Map<Kind, List<Spare>> {
+  claim every kind: Kind { are_spares(result.get(kind) else [], kind, yard, []) }
 
-  var lots = lots_in_stock(yard)
-  spec unsorted = lots
+  var spares = spares_in_stock(yard)
+  spec unsorted = spares
 
   // An order takes the wettest wood that will do, which leaves later orders their earliest dates.
   // Batches that are already dry tie, so the oldest of those goes first.
-  lots.sort_by(lot => -days_to_dry(lot.batch, today))
-  by_kind = lots.group_by(lot => lot.batch.kind)
-  prove every kind: Kind { are_lots(by_kind.get(kind) else [], kind, yard, []) } by {
-    lots_start(unsorted, lots, kind, yard)
+  spares.sort_by(spare => -days_to_dry(spare.batch, today))
+  by_kind = spares.group_by(spare => spare.batch.kind)
+  prove every kind: Kind { are_spares(by_kind.get(kind) else [], kind, yard, []) } by {
+    spares_start(unsorted, spares, kind, yard)
   }
 
   by_kind
 }
 
-fn lots_in_stock(yard: Yard) -> List<Lot> {
-  claim are_all_lots(result, yard)
+fn spares_in_stock(yard: Yard) -> List<Spare> {
+  claim are_all_spares(result, yard)
 
   piles = yard.ledger.piles_by_name()
-  var lots = List<Lot>()
+  var spares = List<Spare>()
   for name, batch in yard.batches.by_name {
     invariant identical(
-      lots.map(lot => lot.batch)
+      spares.map(spare => spare.batch)
         + _rest.entry_list().map(one => one.value).filter(one => yard.ledger.stock(one.name) > 0),
       yard.batches.by_name.values().filter(one => yard.ledger.stock(one.name) > 0),
     )
-    invariant every lot in lots { is_lot(lot, lot.batch.kind, yard, []) }
-    invariant every lot in lots { not _rest.has(lot.batch.name) }
-    invariant lots.all_distinct(lot => lot.batch.name)
+    invariant every spare in spares { is_spare(spare, spare.batch.kind, yard, []) }
+    invariant every spare in spares { not _rest.has(spare.batch.name) }
+    invariant spares.all_distinct(spare => spare.batch.name)
 
     kept = piles.get(name) else continue
-    lots.push(Lot { batch, free: kept.sum(((_, wood)) => wood) })
+    spares.push(Spare { batch, free: kept.sum(((_, wood)) => wood) })
   }
 
-  lots
+  spares
 }
 
 // A batch with no drying months counts as the wettest.
@@ -186,11 +194,11 @@ fn days_to_dry(batch: Batch, today: Date) -> Int {
   max(time.days_between(today, dry_on), 0)
 }
 
-fn gap(lot: Lot, order: Order) -> Gap? {
-  claim (result is not none) == is_uncounted(lot.batch, lot.free, order)
+fn gap(spare: Spare, order: Order) -> Gap? {
+  claim (result is not none) == is_uncounted(spare.batch, spare.free, order)
 
-  batch = lot.batch
-  if lot.free == 0 { return none }
+  batch = spare.batch
+  if spare.free == 0 { return none }
   if batch.factor(order.measure) is none {
     return Gap { batch: batch.name, message: missing_factor(batch, order.measure) }
   }

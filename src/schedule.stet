@@ -4,10 +4,10 @@ import ./batches { Batch }
 import ./measures { Amount, Solid, to_solid }
 import ./orders { Order }
 
-// `free` is the wood of the batch that no order has been promised yet.
-pub data Lot { batch: Batch, free: Solid } where free >= 0
+// A batch's spare wood: `free` is what no order has been promised yet.
+pub data Spare { batch: Batch, free: Solid } where free >= 0
 
-// What one lot can give to one order, in the order's measure, from a certain day.
+// What one batch can give to one order, in the order's measure, from a certain day.
 data Offer { from: DayNumber, amount: Amount } where amount >= 0
 
 pub const last_day: DayNumber = Date { year: 9999, month: 12, day: 31 }.day_number()
@@ -27,13 +27,15 @@ pub spec fn usable(batch: Batch, free: Solid, order: Order, day: Int) -> Amount 
   }
 }
 
-fn offer(lot: Lot, order: Order, start: DayNumber) -> Offer {
-  claim every day in start..=last_day { result.by(day) == usable(lot.batch, lot.free, order, day) }
+fn offer(spare: Spare, order: Order, start: DayNumber) -> Offer {
+  claim every day in start..=last_day {
+    result.by(day) == usable(spare.batch, spare.free, order, day)
+  }
 
   nothing = Offer { from: start, amount: 0 }
-  amount = lot.batch.convert(lot.free, order.measure) else return nothing
+  amount = spare.batch.convert(spare.free, order.measure) else return nothing
   if not order.needs_dry { return Offer { from: start, amount } }
-  dry_on = lot.batch.dry_on() else return nothing
+  dry_on = spare.batch.dry_on() else return nothing
   Offer { from: dry_on.day_number(), amount }
 }
 
@@ -86,71 +88,76 @@ fn draw(offers: [Offer], wanted: Amount, day: DayNumber) -> List<Amount> {
   amounts
 }
 
-// `amounts` has what each lot gives. With no day, they're all that there is, and not enough.
+// `amounts` has what each batch gives. With no day, they're all that there is, and not enough.
 pub data Reservation { day: DayNumber?, amounts: List<Amount> }
 
-// Dates an order that can't be delivered before `start`. The lots are all of the order's kind, and
-// are drawn on in the order given.
-pub fn plan(lots: [Lot], order: Order, start: DayNumber) -> Reservation {
-  claim result.amounts.size == lots.size
+// Dates an order that can't be delivered before `start`. The spares are all of the order's kind,
+// and are drawn on in the order given.
+pub fn plan(spares: [Spare], order: Order, start: DayNumber) -> Reservation {
+  claim result.amounts.size == spares.size
 
   // The order is filled in full on its day, and only from wood that's free, and dry if it has to
   // be.
   claim if result.day is some(day) { day >= start and result.amounts.sum() == order.due }
   claim every at, amount in result.amounts {
-    0 <= amount <= usable(lots[at].batch, lots[at].free, order, result.day else last_day)
+    0 <= amount <= usable(spares[at].batch, spares[at].free, order, result.day else last_day)
   }
 
   // With no day, it holds all that it could use.
   claim if result.day is none {
-    result.amounts.sum() == lots.sum(lot => usable(lot.batch, lot.free, order, last_day))
+    result.amounts.sum() == spares.sum(spare => usable(spare.batch, spare.free, order, last_day))
   }
 
   // There's too little on every earlier day, or on every day if it has none.
   claim every day in start..(result.day.map(found => Int(found)) else last_day + 1) {
-    lots.sum(lot => usable(lot.batch, lot.free, order, day)) < order.due
+    spares.sum(spare => usable(spare.batch, spare.free, order, day)) < order.due
   }
 
-  offers = lots.map(lot => offer(lot, order, start))
+  offers = spares.map(spare => offer(spare, order, start))
   day = earliest(offers, order.due, start)
   Reservation { day, amounts: draw(offers, order.due, day else last_day) }
 }
 
 // Plans an order, and takes its wood out of what later orders can have.
-pub fn reserve(edit lots: List<Lot>, order: Order, start: DayNumber) -> Reservation {
-  claim identical(result, plan(old lots, order, start))
-  claim lots.size == (old lots).size
-  claim every at, lot in lots {
-    identical(lot.batch, (old lots)[at].batch)
-      and lot.free == (old lots)[at].free - wood_for(lot.batch, result.amounts[at], order)
+pub fn reserve(edit spares: List<Spare>, order: Order, start: DayNumber) -> Reservation {
+  claim identical(result, plan(old spares, order, start))
+  claim spares.size == (old spares).size
+  claim every at, spare in spares {
+    identical(spare.batch, (old spares)[at].batch)
+      and spare.free == (old spares)[at].free - wood_for(spare.batch, result.amounts[at], order)
   }
 
   // No batch is promised more wood than it has.
-  claim every at, lot in old lots { wood_for(lot.batch, result.amounts[at], order) <= lot.free }
+  claim every at, spare in old spares {
+    wood_for(spare.batch, result.amounts[at], order) <= spare.free
+  }
 
-  reservation = plan(lots, order, start)
-  take_out(edit lots, reservation.amounts, order)
+  reservation = plan(spares, order, start)
+  take_out(edit spares, reservation.amounts, order)
   reservation
 }
 
-// Takes as much of an order as the lots can fill on this day, and returns what each gives.
-pub fn reserve_on(edit lots: List<Lot>, order: Order, day: DayNumber) -> List<Amount> {
-  claim result.size == lots.size == (old lots).size
+// Takes as much of an order as the spares can fill on this day, and returns what each gives.
+pub fn reserve_on(edit spares: List<Spare>, order: Order, day: DayNumber) -> List<Amount> {
+  claim result.size == spares.size == (old spares).size
   claim result.sum()
-    == min(order.due, (old lots).sum(lot => usable(lot.batch, lot.free, order, day)))
-  claim every at, lot in old lots { 0 <= result[at] <= usable(lot.batch, lot.free, order, day) }
-  claim every at, lot in lots {
-    identical(lot.batch, (old lots)[at].batch)
-      and lot.free == (old lots)[at].free - wood_for(lot.batch, result[at], order)
+    == min(order.due, (old spares).sum(spare => usable(spare.batch, spare.free, order, day)))
+  claim every at, spare in old spares {
+    0 <= result[at] <= usable(spare.batch, spare.free, order, day)
   }
 
-  amounts = draw(lots.map(lot => offer(lot, order, day)), order.due, day)
-  take_out(edit lots, amounts, order)
+  claim every at, spare in spares {
+    identical(spare.batch, (old spares)[at].batch)
+      and spare.free == (old spares)[at].free - wood_for(spare.batch, result[at], order)
+  }
+
+  amounts = draw(spares.map(spare => offer(spare, order, day)), order.due, day)
+  take_out(edit spares, amounts, order)
   amounts
 }
 
-fn take_out(edit lots: List<Lot>, amounts: [Amount], order: Order) {
-  for at, edit lot in lots { lot.free -= wood_for(lot.batch, amounts[at], order) }
+fn take_out(edit spares: List<Spare>, amounts: [Amount], order: Order) {
+  for at, edit spare in spares { spare.free -= wood_for(spare.batch, amounts[at], order) }
 }
 
 // A batch that has no factor for the order is never drawn on.

@@ -4,8 +4,8 @@ part proofs/sharing
 import time { Date }
 import ./batches { Kind, SplitDate }
 import ./forecast {
-  Draw, are_lots, date_is_right, draws_of, is_drawn_from, is_taken_out, lots_follow,
-  lots_to_draw_on, none_is_overdrawn, other_lots_stay, supply_is_whole, supply_of,
+  Draw, are_spares, date_is_right, draws_of, is_drawn_from, is_taken_out, spares_follow,
+  spares_to_draw_on, none_is_overdrawn, other_spares_stay, supply_is_whole, supply_of,
 }
 import ./measures { Amount, Solid, to_solid }
 import ./new_wood {
@@ -16,7 +16,7 @@ import ./plan_rules {
   as_forecast, as_forecasts, figures_of, is_filled, is_served, is_unknown, takes_all,
 }
 import ./promises { first_day, has_right_wood, left }
-import ./schedule { Lot, reserve_on }
+import ./schedule { Spare, reserve_on }
 import ./yard { Yard }
 
 // What the batches leave of an order: `amount` in the order's measure, which takes `wood`.
@@ -76,10 +76,10 @@ pub fn allotments(yard: Yard, today: SplitDate) -> List<Allotment> {
   }
 
   // First come the dry orders that the batches can fill early. The others hold nothing yet.
-  var lots_by_kind = lots_to_draw_on(yard, today), all = List<Allotment>()
+  var spares_by_kind = spares_to_draw_on(yard, today), all = List<Allotment>()
   var waiting = List<Request>()
   for at, request in known {
-    invariant is_in_step(lots_by_kind, yard, all) and are_served(yard, today, all)
+    invariant is_in_step(spares_by_kind, yard, all) and are_served(yard, today, all)
     invariant every one in all { yard.orders.get(one.name) == one.order }
     invariant every one in waiting { is_request(one, yard, today) }
     invariant every name: Text {
@@ -87,11 +87,11 @@ pub fn allotments(yard: Yard, today: SplitDate) -> List<Allotment> {
         == known[..at].count(one => one.name == name)
     }
 
-    spec before = lots_by_kind
-    edit lots = lots_by_kind.get_or_insert(request.order.kind, [])
-    if early_date(lots, request) is some(date) {
-      next = allot(edit lots, request, date)
-      proof stays_in_step(before, lots_by_kind, yard, all, next)
+    spec before = spares_by_kind
+    edit spares = spares_by_kind.get_or_insert(request.order.kind, [])
+    if early_date(spares, request) is some(date) {
+      next = allot(edit spares, request, date)
+      proof stays_in_step(before, spares_by_kind, yard, all, next)
       proof date_is_right(
         before.get(request.order.kind) else [],
         yard,
@@ -109,51 +109,51 @@ pub fn allotments(yard: Yard, today: SplitDate) -> List<Allotment> {
   // The sort is stable, so those with the same day stay as they were placed.
   waiting.sort_by(one => split_by(one.fresh, one.order))
   for at, request in waiting {
-    invariant is_in_step(lots_by_kind, yard, all) and are_served(yard, today, all)
+    invariant is_in_step(spares_by_kind, yard, all) and are_served(yard, today, all)
     invariant every one in all { yard.orders.get(one.name) == one.order }
     invariant every name: Text {
       all.count(one => one.name == name) + waiting[at..].count(one => one.name == name)
         == known.count(one => one.name == name)
     }
 
-    spec before = lots_by_kind
-    edit lots = lots_by_kind.get_or_insert(request.order.kind, [])
-    next = allot(edit lots, request, ready_on(request.fresh, request.order))
-    proof stays_in_step(before, lots_by_kind, yard, all, next)
+    spec before = spares_by_kind
+    edit spares = spares_by_kind.get_or_insert(request.order.kind, [])
+    next = allot(edit spares, request, ready_on(request.fresh, request.order))
+    proof stays_in_step(before, spares_by_kind, yard, all, next)
     proof one_more(yard, today, all, next)
     all.push(next)
   }
 
   prove every _, batch in yard.batches.by_name { left(yard, as_forecasts(all), batch) >= 0 } by {
-    none_is_overdrawn(lots_by_kind.get(batch.kind) else [], yard, as_forecasts(all), batch)
+    none_is_overdrawn(spares_by_kind.get(batch.kind) else [], yard, as_forecasts(all), batch)
   }
 
   all
 }
 
-// Returns a dry order's date from the lots alone, if that's before wood split today would be dry.
-fn early_date(lots: [Lot], request: Request) -> Date? {
+// Returns a dry order's date from the spares alone, if that's before wood split today would be dry.
+fn early_date(spares: [Spare], request: Request) -> Date? {
   claim if result is some(date) {
     request.order.needs_dry
       and not will_do(request.fresh.figures, request.order, request.fresh.split_on, date)
       and date.day_number() >= first_day(request.order, request.fresh.split_on)
-      and supply_of(lots, request.order, date.day_number()) >= request.order.due
+      and supply_of(spares, request.order, date.day_number()) >= request.order.due
       and every day in first_day(request.order, request.fresh.split_on)..date.day_number() {
-        supply_of(lots, request.order, day) < request.order.due
+        supply_of(spares, request.order, day) < request.order.due
       }
   }
 
   (order, fresh) = (request.order, request.fresh)
   if not order.needs_dry { return none }
-  date = Date.from_day_number(try schedule.plan(lots, order, order.start(fresh.split_on)).day)
+  date = Date.from_day_number(try schedule.plan(spares, order, order.start(fresh.split_on)).day)
   if fresh.dry_on() is some(dry_on) and dry_on <= date { none } else { date }
 }
 
-// Gives an order all that it can have of the lots on its Ready day, and new wood for the rest.
-fn allot(edit lots: List<Lot>, request: Request, ready: Date) -> Allotment {
-  proved require lots.all_distinct(lot => lot.batch.name)
+// Gives an order all that it can have of the spares on its Ready day, and new wood for the rest.
+fn allot(edit spares: List<Spare>, request: Request, ready: Date) -> Allotment {
+  proved require spares.all_distinct(spare => spare.batch.name)
   claim result.name == request.name and result.order == request.order and result.ready == ready
-  claim is_allotted(old lots, lots, result)
+  claim is_allotted(old spares, spares, result)
   claim if result.new_wood is none
       or is_ready_day(request.fresh.figures, request.order, request.fresh.split_on, ready) {
     is_filled(request.fresh.figures, request.fresh.split_on, result)
@@ -161,10 +161,10 @@ fn allot(edit lots: List<Lot>, request: Request, ready: Date) -> Allotment {
 
   claim (result.new_wood is none) == (result.draws.sum(draw => draw.amount) == request.order.due)
 
-  amounts = reserve_on(edit lots, request.order, ready.day_number())
+  amounts = reserve_on(edit spares, request.order, ready.day_number())
   rest = request.order.due - amounts.sum()
   new_wood: NewWood? = if rest > 0 { new_wood_for(request, rest) } else { none }
-  draws = draws_of(lots, amounts)
+  draws = draws_of(spares, amounts)
   Allotment { name: request.name, order: request.order, ready, draws, new_wood }
 }
 

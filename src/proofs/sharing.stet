@@ -1,4 +1,4 @@
-// Why `allotments` keeps the rules in plan_rules.stet. As in `forecasts`, the lots of each kind
+// Why `allotments` keeps the rules in plan_rules.stet. As in `forecasts`, the spares of each kind
 // stay just the batches of that kind, with the wood that the orders so far have left.
 part of sharing
 
@@ -15,9 +15,9 @@ spec fn are_requests(open: [Request], yard: Yard, today: SplitDate) -> Bool {
     and every one in open { is_request(one, yard, today) }
 }
 
-spec fn is_in_step(lots_by_kind: Map<Kind, List<Lot>>, yard: Yard, all: [Allotment]) -> Bool {
+spec fn is_in_step(spares_by_kind: Map<Kind, List<Spare>>, yard: Yard, all: [Allotment]) -> Bool {
   every kind: Kind {
-    are_lots(lots_by_kind.get(kind) else [], kind, yard, as_forecasts(all))
+    are_spares(spares_by_kind.get(kind) else [], kind, yard, as_forecasts(all))
   }
 }
 
@@ -26,7 +26,7 @@ spec fn are_served(yard: Yard, today: SplitDate, all: [Allotment]) -> Bool {
 }
 
 // This is what `allot` can know of the batches.
-spec fn is_allotted(before: [Lot], after: [Lot], one: Allotment) -> Bool {
+spec fn is_allotted(before: [Spare], after: [Spare], one: Allotment) -> Bool {
   is_drawn_from(before, as_forecast(one))
     and is_taken_out(before, after, as_forecast(one))
     and one.draws.sum(draw => draw.amount)
@@ -34,8 +34,8 @@ spec fn is_allotted(before: [Lot], after: [Lot], one: Allotment) -> Bool {
 }
 
 proof fn stays_in_step(
-  before: Map<Kind, List<Lot>>,
-  after: Map<Kind, List<Lot>>,
+  before: Map<Kind, List<Spare>>,
+  after: Map<Kind, List<Spare>>,
   yard: Yard,
   all: [Allotment],
   next: Allotment,
@@ -49,16 +49,16 @@ proof fn stays_in_step(
   claim is_in_step(after, yard, all + [next])
   claim has_right_wood(yard, as_forecast(next)) and takes_all(yard, as_forecasts(all), next)
 
-  (lots, earlier, forecast) =
+  (spares, earlier, forecast) =
     (before.get(next.order.kind) else [], as_forecasts(all), as_forecast(next))
-  supply_is_whole(lots, yard, earlier, next.order, next.ready.day_number())
-  lots_follow(lots, after.get(next.order.kind) else [], yard, earlier, forecast)
+  supply_is_whole(spares, yard, earlier, next.order, next.ready.day_number())
+  spares_follow(spares, after.get(next.order.kind) else [], yard, earlier, forecast)
   prove every kind: Kind {
     if kind != next.order.kind {
-      are_lots(before.get(kind) else [], kind, yard, earlier + [forecast])
+      are_spares(before.get(kind) else [], kind, yard, earlier + [forecast])
     }
   } by {
-    other_lots_stay(before.get(kind) else [], kind, yard, earlier, forecast)
+    other_spares_stay(before.get(kind) else [], kind, yard, earlier, forecast)
   }
 }
 
