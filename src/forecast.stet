@@ -18,7 +18,7 @@ import ./yard { Yard }
 pub data Draw { batch: Text, amount: Amount }
 
 // A batch that might have served the order, if it hadn't lacked a figure.
-pub data Gap { batch: Text, message: Text }
+pub data Gap { batch: Text, warning: Text }
 
 pub data Forecast {
   name: Text,
@@ -200,11 +200,11 @@ fn gap(spare: Spare, order: Order) -> Gap? {
   batch = spare.batch
   if spare.free == 0 { return none }
   if batch.factor(order.measure) is none {
-    return Gap { batch: batch.name, message: missing_factor(batch, order.measure) }
+    return Gap { batch: batch.name, warning: missing_factor(batch, order.measure) }
   }
 
   if not order.needs_dry or batch.figures.drying_months is not none { return none }
-  Gap { batch: batch.name, message: missing_drying(batch) }
+  Gap { batch: batch.name, warning: missing_drying(batch) }
 }
 
 pub fn report(yard: Yard, today: Date) -> Report {
@@ -212,7 +212,7 @@ pub fn report(yard: Yard, today: Date) -> Report {
   out.say("Open orders on {today}")
   var rows: List<List<Text>> = [["Order", "Wood", "To deliver", "Wanted", "Earliest", "From"]]
   for forecast in forecasts(yard, today) {
-    out.gaps.extend(forecast.gaps.map(each => each.message))
+    out.warnings.extend(forecast.gaps.map(each => each.warning))
     rows.push(
       forecast.order.cells(forecast.name) + [forecast.earliest_text(), forecast.sources_text()]
     )
@@ -226,10 +226,10 @@ fn Forecast.earliest_text(self) -> Text {
   mark = if @is_unsure { " unsure" } else { "" }
   if @date is some(date) { return "{@order.date_text(date)}{mark}" }
   if not @gaps.is_empty() { return "unknown" }
-  "short by {@order.measure.figure(@order.due - @draws.sum(draw => draw.amount))}{mark}"
+  "short by {@order.measure.format(@order.due - @draws.sum(draw => draw.amount))}{mark}"
 }
 
 fn Forecast.sources_text(self) -> Text {
-  draws = @draws.map(draw => "{draw.batch} {@order.measure.figure(draw.amount)}")
+  draws = @draws.map(draw => "{draw.batch} {@order.measure.format(draw.amount)}")
   (draws + @gaps.map(each => "{each.batch} not counted")).join(", ")
 }

@@ -23,14 +23,14 @@ pub fn report(ledger: Ledger, date: Date) -> Report {
 }
 
 fn add_lines(edit out: Report, lines: [Difference], title: Str, no_reason: Str) {
-  figures = column(lines.map(line => line.wood))
+  volumes = column(lines.map(line => line.wood))
   var rows: List<List<Text>> = [["Date", "From", "How", title, "Reason"]]
   for index, line in lines {
     rows.push([
       "{line.occasion.date}",
       "{line.pile.name} {line.pile.measure}",
       line.occasion.activity.text,
-      figures[index],
+      volumes[index],
       line.occasion.reason else no_reason,
     ])
   }
@@ -65,9 +65,9 @@ fn balance(ledger: Ledger) -> List<(Str, Solid)> {
 
 fn add_balance(edit out: Report, ledger: Ledger) {
   lines = balance(ledger)
-  figures = column(lines.map(line => line.1))
+  volumes = column(lines.map(line => line.1))
   var rows = List<List<Text>>()
-  for index, (title, _) in lines { rows.push([title, figures[index]]) }
+  for index, (title, _) in lines { rows.push([title, volumes[index]]) }
   out.tabulate(rows, [:left, :right])
 }
 
@@ -79,4 +79,4 @@ fn column(volumes: [Solid]) -> List<Text> {
   texts.map(text => text + "0".repeat(most - decimals(text)))
 }
 
-fn decimals(figure: Str) -> Size { (figure.cut('.').1 else "").size }
+fn decimals(number: Str) -> Size { (number.cut('.').1 else "").size }

@@ -79,8 +79,8 @@ fn print_report<E>(path: Path, on: Date?, make: fn(Yard, Date) -> Report fails E
     warn("entries dated after today were left out, beginning with line {line}")
   }
 
-  for gap in report.gaps { warn(gap) }
-  if report.gaps.is_empty() { 0 } else { incomplete }
+  for warning in report.warnings { warn(warning) }
+  if report.warnings.is_empty() { 0 } else { incomplete }
 }
 
 fn add_entry(file: cli.File, entry: Str) {

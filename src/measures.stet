@@ -60,7 +60,7 @@ pub fn Measure.step(self) -> Amount {
 }
 
 // Writes an amount without its measure. Bags have no decimals.
-pub fn Measure.figure(self, amount: Amount) -> Text {
+pub fn Measure.format(self, amount: Amount) -> Text {
   if self is :bags(_) { amount.text().without_trailing_zeros() } else { amount.text() }
 }
 

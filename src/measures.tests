@@ -22,9 +22,9 @@ test "other words aren't measures" {
   expect Measure.read(each("", "bag", "bag0", "bag-4", "bags", "bag100001", "heap")) is none
 }
 
-test "figures are written in full" {
-  expect Measure.bags(40).figure(120) == "120"
-  expect Measure.loose.figure(5) == "5.000"
+test "amounts are written in full" {
+  expect Measure.bags(40).format(120) == "120"
+  expect Measure.loose.format(5) == "5.000"
   expect solid_text(10) == "10.000"
   expect solid_text(0.0005) == "0.0005"
 }

@@ -31,7 +31,7 @@ pub fn Order.cells(self, name: Str) -> List<Text> {
   [
     name,
     "{@kind} {if @needs_dry { "dry" } else { "any" }}",
-    "{@measure.figure(@due)} {@measure}",
+    "{@measure.format(@due)} {@measure}",
     @wanted_on.map(date => "{date}") else "",
   ]
 }

@@ -22,7 +22,7 @@ pub fn report(yard: Yard, date: Date, loss: Loss) -> Report {
   today = SplitDate.of(date) else fail TooLate {}
   open = requests(yard, today)
   for request in open {
-    out.gaps.extend(missing_figures(request.fresh, request.order))
+    out.warnings.extend(missing_figures(request.fresh, request.order))
   }
 
   served = allotments(yard, today)
@@ -52,8 +52,8 @@ fn add_orders(edit out: Report, open: [Request], served: [Allotment]) {
 // The columns Ready, Split by and From.
 fn allotment_cells(allotment: Allotment) -> List<Text> {
   order = allotment.order
-  var sources = allotment.draws.map(draw => "{draw.batch} {order.measure.figure(draw.amount)}")
-  if allotment.new_wood is some(new) { sources.push("new wood {order.measure.figure(new.amount)}") }
+  var sources = allotment.draws.map(draw => "{draw.batch} {order.measure.format(draw.amount)}")
+  if allotment.new_wood is some(new) { sources.push("new wood {order.measure.format(new.amount)}") }
   split_by = allotment.new_wood.map(new => "{new.split_by}") else ""
   [order.date_text(allotment.ready), split_by, sources.join(", ")]
 }

@@ -49,7 +49,7 @@ pub fn Receipt.text(self, new_book: Text?) -> Text {
   }
 
   if @resizing is some(Resizing { pile, before, after }) {
-    (was, now) = (pile.measure.figure(before), pile.measure.figure(after))
+    (was, now) = (pile.measure.format(before), pile.measure.format(after))
     text.add("{pile.name}'s {was} {pile.measure} now count as {now} {pile.measure}. ")
     text.add("If you measured that wood, measure it again\n")
   }

@@ -1,8 +1,8 @@
 // What every report is made of.
 import unicode { Align }
 
-// `gaps` names the factors and drying months that the report lacked, and how to enter each.
-pub data Report { text: Text = "", gaps: Set<Text> = Set() }
+// `warnings` name the factors and drying months that the report lacked, and how to enter each.
+pub data Report { text: Text = "", warnings: Set<Text> = Set() }
 
 // Adds a paragraph.
 pub fn Report.say(edit self, line: Str) {

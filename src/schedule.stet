@@ -93,7 +93,7 @@ pub data Reservation { day: DayNumber?, amounts: List<Amount> }
 
 // Dates an order that can't be delivered before `start`. The spares are all of the order's kind,
 // and are drawn on in the order given.
-pub fn plan(spares: [Spare], order: Order, start: DayNumber) -> Reservation {
+pub fn reservation_for(spares: [Spare], order: Order, start: DayNumber) -> Reservation {
   claim result.amounts.size == spares.size
 
   // The order is filled in full on its day, and only from wood that's free, and dry if it has to
@@ -118,9 +118,9 @@ pub fn plan(spares: [Spare], order: Order, start: DayNumber) -> Reservation {
   Reservation { day, amounts: draw(offers, order.due, day else last_day) }
 }
 
-// Plans an order, and takes its wood out of what later orders can have.
+// Dates an order, and takes its wood out of what later orders can have.
 pub fn reserve(edit spares: List<Spare>, order: Order, start: DayNumber) -> Reservation {
-  claim identical(result, plan(old spares, order, start))
+  claim identical(result, reservation_for(old spares, order, start))
   claim spares.size == (old spares).size
   claim every at, spare in spares {
     identical(spare.batch, (old spares)[at].batch)
@@ -132,7 +132,7 @@ pub fn reserve(edit spares: List<Spare>, order: Order, start: DayNumber) -> Rese
     wood_for(spare.batch, result.amounts[at], order) <= spare.free
   }
 
-  reservation = plan(spares, order, start)
+  reservation = reservation_for(spares, order, start)
   take_out(edit spares, reservation.amounts, order)
   reservation
 }

@@ -18,25 +18,29 @@ fn order_of(due: Entered, measure: Measure = :loose, needs_dry: Bool = true) -> 
 
 test "a dry order waits until enough batches are dry, and no longer" {
   spares = [spare_of(4, 9), spare_of(2, 3), spare_of(2, 6)]
-  expect plan(spares, order_of(5), first_of(5))
+  expect reservation_for(spares, order_of(5), first_of(5))
     == Reservation { day: first_of(5), amounts: [0, 5, 0] }
-  expect plan(spares, order_of(10), first_of(2))
+  expect reservation_for(spares, order_of(10), first_of(2))
     == Reservation { day: first_of(7), amounts: [0, 5, 5] }
-  expect plan(spares, order_of(10.001), first_of(2)).day == first_of(10)
-  expect plan(spares, order_of(20, needs_dry: false), first_of(2)).day == first_of(2)
+  expect reservation_for(spares, order_of(10.001), first_of(2)).day == first_of(10)
+  expect reservation_for(spares, order_of(20, needs_dry: false), first_of(2)).day == first_of(2)
 }
 
 test "a batch that lacks a figure gives nothing to an order that needs it" {
   spares = [spare_of(4, none)]
-  expect plan(spares, order_of(1), first_of(2)) == Reservation { day: none, amounts: [0] }
-  expect plan(spares, order_of(1, needs_dry: false), first_of(2)).day == first_of(2)
-  expect plan(spares, order_of(1, :stacked, needs_dry: false), first_of(2)).day is none
-  expect plan([], order_of(1), first_of(2)).day is none
+  expect reservation_for(spares, order_of(1), first_of(2))
+    == Reservation { day: none, amounts: [0] }
+  expect reservation_for(spares, order_of(1, needs_dry: false), first_of(2)).day == first_of(2)
+  expect reservation_for(spares, order_of(1, :stacked, needs_dry: false), first_of(2)).day is none
+  expect reservation_for([], order_of(1), first_of(2)).day is none
 }
 
 test "a bag is filled from one batch" {
-  expect plan([spare_of(0.05, 0), spare_of(0.05, 0)], order_of(3, :bags(40)), first_of(2))
-    == Reservation { day: none, amounts: [1, 1] }
+  expect reservation_for(
+    [spare_of(0.05, 0), spare_of(0.05, 0)],
+    order_of(3, :bags(40)),
+    first_of(2),
+  ) == Reservation { day: none, amounts: [1, 1] }
 }
 
 test "wood that's reserved isn't there for the next order, even if the first is short" {

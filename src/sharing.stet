@@ -145,7 +145,9 @@ fn early_date(spares: [Spare], request: Request) -> Date? {
 
   (order, fresh) = (request.order, request.fresh)
   if not order.needs_dry { return none }
-  date = Date.from_day_number(try schedule.plan(spares, order, order.start(fresh.split_on)).day)
+  date = Date.from_day_number(
+    try schedule.reservation_for(spares, order, order.start(fresh.split_on)).day
+  )
   if fresh.dry_on() is some(dry_on) and dry_on <= date { none } else { date }
 }
 

@@ -101,12 +101,12 @@ pub fn report(yard: Yard, date: Date, measure: Measure) -> Report {
   for holding in holdings {
     name = holding.name
     batch = yard.batches.by_name[name]
-    if holding.amount is none { _ = out.gaps.add(missing_factor(batch, measure)) }
+    if holding.amount is none { _ = out.warnings.add(missing_factor(batch, measure)) }
     for (packing, _) in piles[name] {
-      if batch.factor(packing) is none { _ = out.gaps.add(missing_factor(batch, packing)) }
+      if batch.factor(packing) is none { _ = out.warnings.add(missing_factor(batch, packing)) }
     }
 
-    if batch.dry_on() is none { _ = out.gaps.add(missing_drying(batch)) }
+    if batch.dry_on() is none { _ = out.warnings.add(missing_drying(batch)) }
     rows.push([
       name,
       "{batch.kind}",
@@ -140,11 +140,11 @@ fn months_text(batch: Batch, date: Date) -> Text {
 
 fn pile_text(batch: Batch, measure: Measure, wood: Solid) -> Text {
   amount = batch.convert(wood, measure) else return "{measure}"
-  "{measure.figure(amount)} {measure}"
+  "{measure.format(amount)} {measure}"
 }
 
 fn amount_text(amount: Amount?, measure: Measure) -> Text {
-  amount.map(known => measure.figure(known)) else "no factor"
+  amount.map(known => measure.format(known)) else "no factor"
 }
 
 fn total_rows(holdings: [Holding], measure: Measure) -> List<List<Text>> {

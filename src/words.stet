@@ -12,7 +12,7 @@ pub fn mistake(take message: Text) -> Mistake { Mistake { message } }
 pub data Quantity { amount: Entered, measure: Measure }
 
 pub Quantity is Shown {
-  fn text(self) -> Text { "{@measure.figure(@amount)} {@measure}" }
+  fn text(self) -> Text { "{@measure.format(@amount)} {@measure}" }
 }
 
 pub type Words { words: List<Text>, at: Size = 0 }

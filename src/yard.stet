@@ -342,7 +342,7 @@ fn Yard.check_holds(self, pile: Pile, wood: Solid) {
   held = @ledger.held(pile)
   if wood <= held { return }
   amount: Amount = from_solid(held, pile.measure, @factor(pile))
-  fail mistake("{pile.name} has only {pile.measure.figure(amount)} {pile.measure}")
+  fail mistake("{pile.name} has only {pile.measure.format(amount)} {pile.measure}")
 }
 
 fn Yard.check_can_take(self, pile: Pile, wood: Solid) {

@@ -27,7 +27,7 @@ test "stock is converted by each batch's factors" with scenarios {
   })
 }
 
-test "a missing factor leaves its batch and its totals without a figure" with scenarios {
+test "a missing factor leaves its batch and its totals without an amount" with scenarios {
   with_book(two_species, () => {
     result = run_command("yard stock --in bag40 --on 2026-08-01")
     expect result.exit_code == 3

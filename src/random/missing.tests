@@ -21,7 +21,8 @@ fn Books.expect_told(self, make: fn(Yard, Date) -> Report) {
   var text = @text
   for name, batch in yard.batches.by_name {
     for form in Form.all {
-      is_told = report.gaps.any(gap => gap.starts_with("{name} has no {form.name} factor"))
+      is_told =
+        report.warnings.any(warning => warning.starts_with("{name} has no {form.name} factor"))
       if batch.factor(measure_of(form)) is none and not is_told {
         text.add("{@last_day} factor {name} {form.name} 0.03\n")
       }
@@ -80,9 +81,9 @@ fn as_advised(text: Str, message: Str) -> Text? {
 
 fn warnings_of(text: Str, date: Date) -> Set<Text> {
   yard = Book.parse(text).yard_on(date)
-  stock.report(yard, date, :bags(40)).gaps
-    .union(forecast.report(yard, date).gaps)
-    .union(planning.report(yard, date, 0).gaps)
+  stock.report(yard, date, :bags(40)).warnings
+    .union(forecast.report(yard, date).warnings)
+    .union(planning.report(yard, date, 0).warnings)
 }
 
 test "a missing figure that's entered as advised isn't asked for again" (seed: u32) {

@@ -47,7 +47,8 @@ fn Books.compare(self, date: Date) {
 
 fn expect_report(report: Report, expected: Printout) {
   expect rows_of(report.text) == expected.rows
-  expect Set.of(report.gaps.map(gap => Text(gap.cut_text(" by this date").0))) == expected.lacking
+  lacking = report.warnings.map(warning => Text(warning.cut_text(" by this date").0))
+  expect Set.of(lacking) == expected.lacking
 }
 
 test "the yard agrees with a plain model" (seed: u32) {

@@ -331,11 +331,11 @@ pub fn decimal(units: Int, places: Int) -> Text {
   "{units / 10.pow(places)}.{(units % 10.pow(places)).zero_pad(places)}"
 }
 
-pub fn Form.figure(self, amount: Int) -> Text {
+pub fn Form.format(self, amount: Int) -> Text {
   if @is_bag() { "{amount / 1000}" } else { decimal(amount, 3) }
 }
 
-pub fn Form.quantity(self, amount: Int) -> Text { "{@figure(amount)} {@name}" }
+pub fn Form.quantity(self, amount: Int) -> Text { "{@format(amount)} {@name}" }
 
 pub fn Wood.text(self) -> Text { "{@species} {@length}cm" }
 

@@ -100,7 +100,7 @@ fn order_cells(name: Str, order: PlainOrder, share: Share?) -> List<Text> {
   cells + [
     if is_late { "{known.ready} late" } else { "{known.ready}" },
     if known.rest > 0 { "{known.split_by}" } else { "" },
-    from.map(((source, amount)) => "{source} {order.form.figure(amount)}").join(", "),
+    from.map(((source, amount)) => "{source} {order.form.format(amount)}").join(", "),
   ]
 }
 

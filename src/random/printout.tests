@@ -23,7 +23,7 @@ fn PlainBatch.months_text(self, date: Date) -> Text {
 
 fn total(yard: PlainYard, names: [Text], form: Form) -> Text {
   amounts = names.filter_map(name => yard.batches[name].amount(yard.stock(name), form))
-  if amounts.size < names.size { "no factor" } else { form.figure(amounts.sum()) }
+  if amounts.size < names.size { "no factor" } else { form.format(amounts.sum()) }
 }
 
 fn Printout.totals(edit self, title: Str, yard: PlainYard, names: [Text], date: Date, form: Form) {
@@ -96,10 +96,10 @@ fn column(volumes: [Int]) -> List<Text> {
 
 fn Printout.lines(edit self, lines: [PlainLoss], title: Str, no_reason: Str) {
   @row(["Date", "From", "How", title, "Reason"])
-  figures = column(lines.map(line => line.wood))
+  volumes = column(lines.map(line => line.wood))
   for at, line in lines {
     from = "{line.name} {line.form.name}"
-    @row(["{line.date}", from, line.how, figures[at], line.reason else no_reason])
+    @row(["{line.date}", from, line.how, volumes[at], line.reason else no_reason])
   }
 }
 
@@ -116,9 +116,9 @@ pub fn losses(yard: PlainYard, date: Date) -> Printout {
     if loss.reason is none { unexplained += loss.wood } else { explained += loss.wood }
   }
 
-  figures = column([yard.piles.values().sum(), yard.delivered, explained, unexplained, yard.bought])
+  volumes = column([yard.piles.values().sum(), yard.delivered, explained, unexplained, yard.bought])
   titles = ["In the yard", "Delivered", "Explained losses", "Unexplained losses", "Bought"]
-  for at, title in titles { out.row([title, figures[at]]) }
+  for at, title in titles { out.row([title, volumes[at]]) }
   if not yard.surpluses.is_empty() {
     out.row(["Measured above the book, and not added to the stock:"])
     out.lines(yard.surpluses, "Over", "")
@@ -152,10 +152,10 @@ fn Printout.order(edit self, yard: PlainYard, promise: Promise, is_unsure: Bool)
     (some(date), some(wanted)) if date > wanted => "{date} late"
     (some(date), _) => "{date}"
     (none, _) if not promise.uncounted.is_empty() => "unknown"
-    (none, _) => "short by {order.form.figure(order.due - promise.draws.sum(draw => draw.1))}"
+    (none, _) => "short by {order.form.format(order.due - promise.draws.sum(draw => draw.1))}"
   }
 
-  var from = promise.draws.map(((batch, amount)) => "{batch} {order.form.figure(amount)}")
+  var from = promise.draws.map(((batch, amount)) => "{batch} {order.form.format(amount)}")
   for name in promise.uncounted {
     from.push("{name} not counted")
     has_factor = yard.batches[name].factor(order.form) is not none
