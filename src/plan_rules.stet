@@ -1,9 +1,8 @@
 // What the plan's sharing out has to keep to, in terms of the yard itself. `allotments` is proved
 // against these rules, and none of them is ever run.
 import ./batches { Figures, Kind, SplitDate }
-import ./forecast { Forecast }
 import ./new_wood { is_last_day, is_ready_day, lacks_figure, will_do }
-import ./promises { has_right_wood, is_earliest, supply }
+import ./promises { Promise, has_right_wood, is_earliest, supply }
 import ./sharing { Allotment }
 import ./yard { Yard }
 
@@ -18,19 +17,12 @@ pub spec fn is_unknown(yard: Yard, kind: Kind) -> Bool {
   }
 }
 
-// What an order takes of the batches, in the form that the rules in promises.stet are about.
-pub spec fn as_forecast(one: Allotment) -> Forecast {
-  Forecast {
-    name: one.name,
-    order: one.order,
-    date: one.ready,
-    draws: one.draws,
-    gaps: [],
-    is_unsure: false,
-  }
+// What an order takes of the batches, without its new wood.
+pub spec fn as_promise(one: Allotment) -> Promise {
+  Promise { order: one.order, date: one.ready, draws: one.draws }
 }
 
-pub spec fn as_forecasts(all: [Allotment]) -> [Forecast] { all.map(one => as_forecast(one)) }
+pub spec fn as_promises(all: [Allotment]) -> [Promise] { all.map(one => as_promise(one)) }
 
 // The batches and the new wood add up to the order. The new wood is counted by the factor of the
 // order's own species and length, and will do just if it's split by its day, which hasn't passed.
@@ -46,22 +38,22 @@ pub spec fn is_filled(figures: Figures, today: SplitDate, one: Allotment) -> Boo
 }
 
 // It takes all that it can of what the orders before it left that will do on its Ready day.
-pub spec fn takes_all(yard: Yard, earlier: [Forecast], one: Allotment) -> Bool {
+pub spec fn takes_all(yard: Yard, earlier: [Promise], one: Allotment) -> Bool {
   one.draws.sum(draw => draw.amount)
     == min(one.order.due, supply(yard, earlier, one.order, one.ready.day_number()))
 }
 
 // It's a dry order that's dated as in `orders`, and before wood that's split today would be dry.
-pub spec fn is_early(yard: Yard, earlier: [Forecast], today: SplitDate, one: Allotment) -> Bool {
+pub spec fn is_early(yard: Yard, earlier: [Promise], today: SplitDate, one: Allotment) -> Bool {
   one.order.needs_dry
-    and is_earliest(yard, earlier, as_forecast(one), today)
+    and is_earliest(yard, earlier, as_promise(one), today)
     and not will_do(figures_of(yard, one.order.kind), one.order, today, one.ready)
 }
 
-pub spec fn is_served(yard: Yard, earlier: [Forecast], today: SplitDate, one: Allotment) -> Bool {
+pub spec fn is_served(yard: Yard, earlier: [Promise], today: SplitDate, one: Allotment) -> Bool {
   figures = figures_of(yard, one.order.kind)
   is_filled(figures, today, one)
-    and has_right_wood(yard, as_forecast(one))
+    and has_right_wood(yard, as_promise(one))
     and takes_all(yard, earlier, one)
     and (is_early(yard, earlier, today, one) or is_ready_day(figures, one.order, today, one.ready))
 }

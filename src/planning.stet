@@ -3,6 +3,7 @@ import time { Date }
 import ./batches { SplitDate }
 import ./buying { Balance, balances }
 import ./new_wood { missing_figures }
+import ./pool { draw_texts }
 import ./report { Report }
 import ./sharing { Allotment, Request, allotments, requests, unknown_kinds }
 import ./work { Loss, Work, logs_text, work_for }
@@ -52,7 +53,7 @@ fn add_orders(edit out: Report, open: [Request], served: [Allotment]) {
 // The columns Ready, Split by and From.
 fn allotment_cells(allotment: Allotment) -> List<Text> {
   order = allotment.order
-  var sources = allotment.draws.map(draw => "{draw.batch} {order.measure.format(draw.amount)}")
+  var sources = draw_texts(allotment.draws, order.measure)
   if allotment.new_wood is some(new) { sources.push("new wood {order.measure.format(new.amount)}") }
   split_by = allotment.new_wood.map(new => "{new.split_by}") else ""
   [order.date_text(allotment.ready), split_by, sources.join(", ")]

@@ -3,17 +3,17 @@ part proofs/sharing
 
 import time { Date }
 import ./batches { Kind, SplitDate }
-import ./forecast {
-  Draw, are_spares, date_is_right, draws_of, is_drawn_from, is_taken_out, spares_follow,
-  spares_to_draw_on, none_is_overdrawn, other_spares_stay, supply_is_whole, supply_of,
-}
 import ./measures { Amount, Solid, to_solid }
 import ./new_wood {
   Fresh, is_ready_day, lacks_figure, missing_figures, ready_on, split_by, split_today, will_do,
 }
 import ./orders { Order }
 import ./plan_rules {
-  as_forecast, as_forecasts, figures_of, is_filled, is_served, is_unknown, takes_all,
+  as_promise, as_promises, figures_of, is_filled, is_served, is_unknown, takes_all,
+}
+import ./pool {
+  Draw, Pool, date_is_right, draws_of, is_drawn_from, is_in_step, is_taken_out, none_is_overdrawn,
+  pool_of, stays_in_step, supply_is_whole, supply_of,
 }
 import ./promises { first_day, has_right_wood, left }
 import ./schedule { Spare, reserve_on }
@@ -59,10 +59,10 @@ pub fn allotments(yard: Yard, today: SplitDate) -> List<Allotment> {
   }
 
   // It's filled in full on its Ready day, with wood that will do by then.
-  claim every at, one in result { is_served(yard, as_forecasts(result[..at]), today, one) }
+  claim every at, one in result { is_served(yard, as_promises(result[..at]), today, one) }
 
   // All the orders together get no more than a batch holds.
-  claim every _, batch in yard.batches.by_name { left(yard, as_forecasts(result), batch) >= 0 }
+  claim every _, batch in yard.batches.by_name { left(yard, as_promises(result), batch) >= 0 }
 
   open = requests(yard, today)
   unknown = unknown_kinds(open)
@@ -76,10 +76,10 @@ pub fn allotments(yard: Yard, today: SplitDate) -> List<Allotment> {
   }
 
   // First come the dry orders that the batches can fill early. The others hold nothing yet.
-  var spares_by_kind = spares_to_draw_on(yard, today), all = List<Allotment>()
+  var pool = pool_of(yard, today), all = List<Allotment>()
   var waiting = List<Request>()
   for at, request in known {
-    invariant is_in_step(spares_by_kind, yard, all) and are_served(yard, today, all)
+    invariant is_in_step(pool, yard, as_promises(all)) and are_served(yard, today, all)
     invariant every one in all { yard.orders.get(one.name) == one.order }
     invariant every one in waiting { is_request(one, yard, today) }
     invariant every name: Text {
@@ -87,16 +87,16 @@ pub fn allotments(yard: Yard, today: SplitDate) -> List<Allotment> {
         == known[..at].count(one => one.name == name)
     }
 
-    spec before = spares_by_kind
-    edit spares = spares_by_kind.get_or_insert(request.order.kind, [])
+    spec before = pool
+    edit spares = pool.get_or_insert(request.order.kind, [])
     if early_date(spares, request) is some(date) {
       next = allot(edit spares, request, date)
-      proof stays_in_step(before, spares_by_kind, yard, all, next)
+      proof allotment_is_right(before, pool, yard, all, next)
       proof date_is_right(
         before.get(request.order.kind) else [],
         yard,
-        as_forecasts(all),
-        as_forecast(next),
+        as_promises(all),
+        as_promise(next),
         today,
       )
       proof one_more(yard, today, all, next)
@@ -109,25 +109,22 @@ pub fn allotments(yard: Yard, today: SplitDate) -> List<Allotment> {
   // The sort is stable, so those with the same day stay as they were placed.
   waiting.sort_by(one => split_by(one.fresh, one.order))
   for at, request in waiting {
-    invariant is_in_step(spares_by_kind, yard, all) and are_served(yard, today, all)
+    invariant is_in_step(pool, yard, as_promises(all)) and are_served(yard, today, all)
     invariant every one in all { yard.orders.get(one.name) == one.order }
     invariant every name: Text {
       all.count(one => one.name == name) + waiting[at..].count(one => one.name == name)
         == known.count(one => one.name == name)
     }
 
-    spec before = spares_by_kind
-    edit spares = spares_by_kind.get_or_insert(request.order.kind, [])
+    spec before = pool
+    edit spares = pool.get_or_insert(request.order.kind, [])
     next = allot(edit spares, request, ready_on(request.fresh, request.order))
-    proof stays_in_step(before, spares_by_kind, yard, all, next)
+    proof allotment_is_right(before, pool, yard, all, next)
     proof one_more(yard, today, all, next)
     all.push(next)
   }
 
-  prove every _, batch in yard.batches.by_name { left(yard, as_forecasts(all), batch) >= 0 } by {
-    none_is_overdrawn(spares_by_kind.get(batch.kind) else [], yard, as_forecasts(all), batch)
-  }
-
+  proof none_is_overdrawn(pool, yard, as_promises(all))
   all
 }
 

@@ -1,5 +1,4 @@
-// Why `allotments` keeps the rules in plan_rules.stet. As in `forecasts`, the spares of each kind
-// stay just the batches of that kind, with the wood that the orders so far have left.
+// Why `allotments` keeps the rules in plan_rules.stet.
 part of sharing
 
 spec fn is_request(request: Request, yard: Yard, today: SplitDate) -> Bool {
@@ -15,55 +14,41 @@ spec fn are_requests(open: [Request], yard: Yard, today: SplitDate) -> Bool {
     and every one in open { is_request(one, yard, today) }
 }
 
-spec fn is_in_step(spares_by_kind: Map<Kind, List<Spare>>, yard: Yard, all: [Allotment]) -> Bool {
-  every kind: Kind {
-    are_spares(spares_by_kind.get(kind) else [], kind, yard, as_forecasts(all))
-  }
-}
-
 spec fn are_served(yard: Yard, today: SplitDate, all: [Allotment]) -> Bool {
-  every at, one in all { is_served(yard, as_forecasts(all[..at]), today, one) }
+  every at, one in all { is_served(yard, as_promises(all[..at]), today, one) }
 }
 
 // This is what `allot` can know of the batches.
 spec fn is_allotted(before: [Spare], after: [Spare], one: Allotment) -> Bool {
-  is_drawn_from(before, as_forecast(one))
-    and is_taken_out(before, after, as_forecast(one))
+  is_drawn_from(before, as_promise(one))
+    and is_taken_out(before, after, as_promise(one))
     and one.draws.sum(draw => draw.amount)
       == min(one.order.due, supply_of(before, one.order, one.ready.day_number()))
 }
 
-proof fn stays_in_step(
-  before: Map<Kind, List<Spare>>,
-  after: Map<Kind, List<Spare>>,
+proof fn allotment_is_right(
+  before: Pool,
+  after: Pool,
   yard: Yard,
   all: [Allotment],
   next: Allotment,
 ) {
-  require is_in_step(before, yard, all)
+  require is_in_step(before, yard, as_promises(all))
   require is_allotted(before.get(next.order.kind) else [], after.get(next.order.kind) else [], next)
   require every kind: Kind {
     kind == next.order.kind or identical(after.get(kind), before.get(kind))
   }
 
-  claim is_in_step(after, yard, all + [next])
-  claim has_right_wood(yard, as_forecast(next)) and takes_all(yard, as_forecasts(all), next)
+  claim is_in_step(after, yard, as_promises(all + [next]))
+  claim has_right_wood(yard, as_promise(next)) and takes_all(yard, as_promises(all), next)
 
-  (spares, earlier, forecast) =
-    (before.get(next.order.kind) else [], as_forecasts(all), as_forecast(next))
+  (spares, earlier) = (before.get(next.order.kind) else [], as_promises(all))
   supply_is_whole(spares, yard, earlier, next.order, next.ready.day_number())
-  spares_follow(spares, after.get(next.order.kind) else [], yard, earlier, forecast)
-  prove every kind: Kind {
-    if kind != next.order.kind {
-      are_spares(before.get(kind) else [], kind, yard, earlier + [forecast])
-    }
-  } by {
-    other_spares_stay(before.get(kind) else [], kind, yard, earlier, forecast)
-  }
+  stays_in_step(before, after, yard, earlier, as_promise(next))
 }
 
 proof fn one_more(yard: Yard, today: SplitDate, all: [Allotment], next: Allotment) {
-  require are_served(yard, today, all), is_served(yard, as_forecasts(all), today, next)
+  require are_served(yard, today, all), is_served(yard, as_promises(all), today, next)
   claim are_served(yard, today, all + [next])
 }
 
