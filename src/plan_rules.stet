@@ -1,4 +1,4 @@
-// What the plan's sharing out has to keep to, in terms of the yard itself. `allotments` is proved
+// What the plan's sharing out has to keep to, in terms of the yard itself. `share_out` is proved
 // against these rules, and none of them is ever run.
 import ./batches { Figures, Kind, SplitDate }
 import ./new_wood { is_last_day, is_ready_day, lacks_figure, will_do }

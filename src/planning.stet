@@ -5,7 +5,7 @@ import ./buying { Balance, balances }
 import ./new_wood { missing_figures }
 import ./pool { draw_texts }
 import ./report { Report }
-import ./sharing { Allotment, Request, allotments, requests, unknown_kinds }
+import ./sharing { Allotment, Request, Shares, share_out }
 import ./work { Loss, Work, logs_text, work_for }
 import ./yard { Yard }
 
@@ -21,18 +21,17 @@ pub fn report(yard: Yard, date: Date, loss: Loss) -> Report {
   }
 
   today = SplitDate.of(date) else fail TooLate {}
-  open = requests(yard, today)
+  Shares { open, unknown, served } = share_out(yard, today)
   for request in open {
     out.warnings.extend(missing_figures(request.fresh, request.order))
   }
 
-  served = allotments(yard, today)
   add_orders(edit out, open, served)
 
   kinds = open.map(request => request.order.kind)
   rows = work_for(served.filter_map(one => one.new_wood), kinds, loss)
   add_work(edit out, rows)
-  add_balances(edit out, balances(yard, rows, kinds, unknown_kinds(open)))
+  add_balances(edit out, balances(yard, rows, kinds, unknown))
   out
 }
 

@@ -28,41 +28,32 @@ pub data Allotment { name: Text, order: Order, ready: Date, draws: List<Draw>, n
 // An open order, with its kind of wood as it would be if it were split today.
 pub data Request { name: Text, order: Order, fresh: Fresh }
 
-// Lists the open orders as they were placed.
-pub fn requests(yard: Yard, today: SplitDate) -> List<Request> {
-  claim are_requests(result, yard, today)
-
-  yard.orders.entry_list().filter(one => one.value.due > 0).map(one => {
-    Request { name: one.key, order: one.value, fresh: split_today(yard, one.value.kind, today) }
-  })
+pub data Shares {
+  // As they were placed.
+  open: List<Request>,
+  // The kinds that lack a figure that one of their open orders needs.
+  unknown: Set<Kind>,
+  // The open orders of every other kind, as they were served.
+  served: List<Allotment>,
 }
 
-// The kinds that lack a figure that one of their open orders needs.
-pub fn unknown_kinds(open: [Request]) -> Set<Kind> {
-  claim every kind: Kind {
-    result.has(kind) == any one in open {
-      one.order.kind == kind and lacks_figure(one.fresh.figures, one.order)
-    }
-  }
-
-  lacking = open.filter(one => not missing_figures(one.fresh, one.order).is_empty())
-  Set.of(lacking.map(one => one.order.kind))
-}
-
-// Serves every open order whose kind isn't unknown, and lists them as they were served.
-pub fn allotments(yard: Yard, today: SplitDate) -> List<Allotment> {
-  // Each of those orders is served once, and no other.
-  claim every one in result { yard.orders.get(one.name) == one.order }
+pub fn share_out(yard: Yard, today: SplitDate) -> Shares {
+  // Each open order whose kind isn't unknown is served once, and no other.
+  claim every one in result.served { yard.orders.get(one.name) == one.order }
   claim every name, order in yard.orders {
-    result.count(one => one.name == name)
+    result.served.count(one => one.name == name)
       == if order.due > 0 and not is_unknown(yard, order.kind) { 1 } else { 0 }
   }
 
   // It's filled in full on its Ready day, with wood that will do by then.
-  claim every at, one in result { is_served(yard, as_promises(result[..at]), today, one) }
+  claim every at, one in result.served {
+    is_served(yard, as_promises(result.served[..at]), today, one)
+  }
 
   // All the orders together get no more than a batch holds.
-  claim every _, batch in yard.batches.by_name { left(yard, as_promises(result), batch) >= 0 }
+  claim every _, batch in yard.batches.by_name {
+    left(yard, as_promises(result.served), batch) >= 0
+  }
 
   open = requests(yard, today)
   unknown = unknown_kinds(open)
@@ -75,57 +66,109 @@ pub fn allotments(yard: Yard, today: SplitDate) -> List<Allotment> {
     is_listed_once(open, unknown, yard, today, name)
   }
 
-  // First come the dry orders that the batches can fill early. The others hold nothing yet.
-  var pool = pool_of(yard, today), all = List<Allotment>()
+  var pool = pool_of(yard, today), served = List<Allotment>()
+  waiting = serve_early(edit pool, edit served, known, proof_only(yard), proof_only(today))
+  serve_waiting(edit pool, edit served, waiting, proof_only(yard), proof_only(today))
+  proof none_is_overdrawn(pool, yard, as_promises(served))
+  Shares { open, unknown, served }
+}
+
+fn requests(yard: Yard, today: SplitDate) -> List<Request> {
+  claim are_requests(result, yard, today)
+
+  yard.orders.entry_list().filter(one => one.value.due > 0).map(one => {
+    Request { name: one.key, order: one.value, fresh: split_today(yard, one.value.kind, today) }
+  })
+}
+
+fn unknown_kinds(open: [Request]) -> Set<Kind> {
+  claim every kind: Kind {
+    result.has(kind) == any one in open {
+      one.order.kind == kind and lacks_figure(one.fresh.figures, one.order)
+    }
+  }
+
+  lacking = open.filter(one => not missing_figures(one.fresh, one.order).is_empty())
+  Set.of(lacking.map(one => one.order.kind))
+}
+
+// Serves the dry orders that the batches can fill early. Returns the others, which hold nothing
+// yet.
+fn serve_early(
+  edit pool: Pool,
+  edit served: List<Allotment>,
+  known: [Request],
+  yard: ProofOnly<Yard>,
+  today: ProofOnly<SplitDate>,
+) -> List<Request> {
+  proved require is_sound(pool, served, yard, today)
+  proved require every one in known { is_request(one, yard, today) }
+  claim is_sound(pool, served, yard, today)
+  claim every one in result { is_request(one, yard, today) }
+  claim every name: Text {
+    turns(served, result, name) == turns(old served, known, name)
+  }
+
   var waiting = List<Request>()
   for at, request in known {
-    invariant is_in_step(pool, yard, as_promises(all)) and are_served(yard, today, all)
-    invariant every one in all { yard.orders.get(one.name) == one.order }
+    invariant is_sound(pool, served, yard, today)
     invariant every one in waiting { is_request(one, yard, today) }
     invariant every name: Text {
-      all.count(one => one.name == name) + waiting.count(one => one.name == name)
-        == known[..at].count(one => one.name == name)
+      turns(served, waiting, name) == turns(old served, known[..at], name)
     }
 
     spec before = pool
     edit spares = pool.get_or_insert(request.order.kind, [])
     if early_date(spares, request) is some(date) {
       next = allot(edit spares, request, date)
-      proof allotment_is_right(before, pool, yard, all, next)
+      proof allotment_is_right(before, pool, yard, served, next)
       proof date_is_right(
         before.get(request.order.kind) else [],
         yard,
-        as_promises(all),
+        as_promises(served),
         as_promise(next),
         today,
       )
-      proof one_more(yard, today, all, next)
-      all.push(next)
+      proof one_more(yard, today, served, next)
+      served.push(next)
     } else {
       waiting.push(request)
     }
   }
 
+  waiting
+}
+
+// Serves the other orders on their Ready days, beginning with the earliest day to split by.
+fn serve_waiting(
+  edit pool: Pool,
+  edit served: List<Allotment>,
+  take waiting: List<Request>,
+  yard: ProofOnly<Yard>,
+  today: ProofOnly<SplitDate>,
+) {
+  proved require is_sound(pool, served, yard, today)
+  proved require every one in waiting { is_request(one, yard, today) }
+  claim is_sound(pool, served, yard, today)
+  claim every name: Text {
+    turns(served, [], name) == turns(old served, old waiting, name)
+  }
+
   // The sort is stable, so those with the same day stay as they were placed.
   waiting.sort_by(one => split_by(one.fresh, one.order))
   for at, request in waiting {
-    invariant is_in_step(pool, yard, as_promises(all)) and are_served(yard, today, all)
-    invariant every one in all { yard.orders.get(one.name) == one.order }
+    invariant is_sound(pool, served, yard, today)
     invariant every name: Text {
-      all.count(one => one.name == name) + waiting[at..].count(one => one.name == name)
-        == known.count(one => one.name == name)
+      turns(served, waiting[at..], name) == turns(old served, old waiting, name)
     }
 
     spec before = pool
     edit spares = pool.get_or_insert(request.order.kind, [])
     next = allot(edit spares, request, ready_on(request.fresh, request.order))
-    proof allotment_is_right(before, pool, yard, all, next)
-    proof one_more(yard, today, all, next)
-    all.push(next)
+    proof allotment_is_right(before, pool, yard, served, next)
+    proof one_more(yard, today, served, next)
+    served.push(next)
   }
-
-  proof none_is_overdrawn(pool, yard, as_promises(all))
-  all
 }
 
 // Returns a dry order's date from the spares alone, if that's before wood split today would be dry.

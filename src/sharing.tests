@@ -7,7 +7,7 @@ const today = Date { year: 2026, month: 10, day: 1 }
 // dry, B2 will be on 1 December, and today's wood on 1 April.
 fn served(entries: [Str]) -> List<Text> {
   book = two_batches + entries.map(entry => "2026-09-20 {entry}\n").join("")
-  allotments(Book.parse(book).yard_on(today), today).map(one => {
+  share_out(Book.parse(book).yard_on(today), today).served.map(one => {
     draws = one.draws.map(draw => ", {draw.batch} {draw.amount}").join("")
     rest = one.new_wood.map(new => ", {new.amount} split by {new.split_by}") else ""
     "{one.name} {one.ready}{draws}{rest}"

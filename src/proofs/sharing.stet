@@ -1,4 +1,4 @@
-// Why `allotments` keeps the rules in plan_rules.stet.
+// Why `share_out` keeps the rules in plan_rules.stet.
 part of sharing
 
 spec fn is_request(request: Request, yard: Yard, today: SplitDate) -> Bool {
@@ -16,6 +16,18 @@ spec fn are_requests(open: [Request], yard: Yard, today: SplitDate) -> Bool {
 
 spec fn are_served(yard: Yard, today: SplitDate, all: [Allotment]) -> Bool {
   every at, one in all { is_served(yard, as_promises(all[..at]), today, one) }
+}
+
+// This holds from one order to the next, in both passes.
+spec fn is_sound(pool: Pool, served: [Allotment], yard: Yard, today: SplitDate) -> Bool {
+  is_in_step(pool, yard, as_promises(served))
+    and are_served(yard, today, served)
+    and every one in served { yard.orders.get(one.name) == one.order }
+}
+
+// How many times an order has been served or is waiting to be.
+spec fn turns(served: [Allotment], waiting: [Request], name: Text) -> Int {
+  served.count(one => one.name == name) + waiting.count(one => one.name == name)
 }
 
 // This is what `allot` can know of the batches.
