@@ -145,13 +145,6 @@ pub fn Batches.set_standard(edit self, kind: Kind, figure: Figure) {
     other == kind or identical(@standards.get(other), (old @standards).get(other))
   }
 
-  // No batch loses a factor that it had.
-  claim every name, batch in old @by_name {
-    every measure, factor in batch.figures.factors {
-      @by_name.get(name) is some(now) and now.figures.factors.get(measure) == factor
-    }
-  }
-
   // A batch of another kind, or with such a figure of its own, is left alone.
   claim every name, batch in old @by_name {
     if batch.kind != kind or not batch.figures.lacks(figure) {

@@ -2,7 +2,7 @@
 import time { Date }
 import ./batches { Centimetres, Months }
 import ./ledger { Reason }
-import ./measures { Amount, Entered, Factor, Measure, Ratio, max_amount }
+import ./measures { Amount, Entered, Factor, Measure, Ratio }
 
 // Why an entry is refused, in words for the owner.
 pub data Mistake { message: Text }

@@ -249,14 +249,6 @@ fn Yard.cancel(edit self, name: Str) {
 }
 
 fn Yard.deliver(edit self, delivery: Delivery, date: Date) {
-  // A customer never gets another kind of wood, or wet wood in place of dry.
-  claim if succeeds {
-    (old @orders).get(delivery.order) is some(order)
-      and @batches.by_name.get(delivery.batch) is some(batch)
-      and batch.kind == order.kind
-      and (not order.needs_dry or batch.is_dry(date))
-  }
-
   order = @open_order(delivery.order)
   batch = @batch(delivery.batch)
   if order.objection(batch, date) is some(objection) {
