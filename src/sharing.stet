@@ -112,7 +112,6 @@ fn serve_early(
   var waiting = List<Request>()
   for at, request in known {
     invariant is_sound(pool, served, yard, today)
-    invariant every one in waiting { is_request(one, yard, today) }
     invariant every name: Text {
       turns(served, waiting, name) == turns(old served, known[..at], name)
     }

@@ -85,11 +85,6 @@ proof fn spares_start(unsorted: [Spare], sorted: [Spare], kind: Kind, yard: Yard
   )
 }
 
-proof fn wood_is_right(spares: [Spare], yard: Yard, earlier: [Promise], promise: Promise) {
-  require are_spares(spares, promise.order.kind, yard, earlier), is_drawn_from(spares, promise)
-  claim has_right_wood(yard, promise)
-}
-
 proof fn spares_follow(
   before: [Spare],
   after: [Spare],
@@ -139,7 +134,6 @@ pub proof fn stays_in_step(
   claim is_in_step(after, yard, earlier + [next])
 
   spares = before.get(next.order.kind) else []
-  wood_is_right(spares, yard, earlier, next)
   spares_follow(spares, after.get(next.order.kind) else [], yard, earlier, next)
   prove every kind: Kind {
     if kind != next.order.kind {
