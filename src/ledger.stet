@@ -94,7 +94,11 @@ pub fn Ledger.measures_of(self, name: Str) -> List<Measure> {
   measures
 }
 
-pub fn Ledger.has_wood(self, name: Str) -> Bool { not @measures_of(name).is_empty() }
+pub fn Ledger.has_wood(self, name: Str) -> Bool {
+  claim result == (@stock(name) > 0)
+
+  @piles.any((pile, wood) => wood > 0 and pile.name == name)
+}
 
 pub fn Ledger.buy(edit self, pile: Pile, wood: Solid) {
   require wood >= 0
