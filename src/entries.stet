@@ -65,11 +65,11 @@ pub table Verb | form: Str {
 
 // These write an entry, without its date, for a message that says what to enter. They take text, so
 // that a word such as FACTOR can stand in for what the owner has to fill in.
-pub fn factor_text(subject: Str, measure: Measure, factor: Str) -> Text {
+pub fn factor_text<S: Shown>(subject: S, measure: Measure, factor: Str) -> Text {
   "factor {subject} {measure} {factor}"
 }
 
-pub fn drying_text(subject: Str, months: Str) -> Text { "drying {subject} {months} months" }
+pub fn drying_text<S: Shown>(subject: S, months: Str) -> Text { "drying {subject} {months} months" }
 
 // Writes the entry that gives one batch this figure.
 pub fn own_figure_text(batch: Str, figure: Figure) -> Text {

@@ -23,11 +23,11 @@ pub fn missing_standard_drying(kind: Kind, today: Date) -> Text {
 }
 
 fn ask_for_factor(name: Str, kind: Kind, measure: Measure, split_on: Date) -> Text {
-  ask(name, "{measure} factor", split_on, factor_text("{kind}", measure, "FACTOR"))
+  ask(name, "{measure} factor", split_on, factor_text(kind, measure, "FACTOR"))
 }
 
 fn ask_for_drying(name: Str, kind: Kind, split_on: Date) -> Text {
-  ask(name, "drying months", split_on, drying_text("{kind}", "N"))
+  ask(name, "drying months", split_on, drying_text(kind, "N"))
 }
 
 // With no date the entry would be for today, which is too late for whatever needed it earlier.
