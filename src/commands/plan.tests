@@ -1,7 +1,7 @@
 // `plan`, through the real main.
 import server/scenarios { CommandResult, read_file, run_command }
-import ../main { with_book }
-import ../samples { two_batches }
+import ../main { expect_added, with_book }
+import ../samples { birch, two_batches }
 
 const hotel_first = two_batches + """
   2026-09-20 order Hotel birch 50cm 100 loose dry for 2027-10-01
@@ -195,6 +195,30 @@ test "the loss is a whole number from 0 to 99" with scenarios {
       result = run_command("yard plan --on 2026-10-01 --loss {loss}")
       expect result.exit_code == 2 and result.stdout == "" and result.stderr.contains("--loss")
     }
+  })
+}
+
+test "after the plan's work, orders can be far short, but the plan's deliveries hold"
+    with scenarios {
+  book = birch + """
+    2026-01-01 buy L1 birch 200 solid
+    2026-01-01 split L1 63 solid into B1 50cm stacked
+    2026-01-01 factor B1 stacked 0.63
+    2026-07-01 order A birch 50cm 100 stacked dry for 2027-02-01
+    2026-07-02 order B birch 50cm 175 loose dry for 2027-02-01
+
+    """
+  with_book(book, () => {
+    plan = run_command("yard plan --on 2026-08-01").stdout
+    expect plan.contains("B1 100.000\n") and plan.contains("2026-08-01  birch 50cm    70.000\n")
+    expect_added("2026-08-01 split L1 70 solid into B2 50cm loose", 10)
+
+    expect run_command("yard orders --on 2026-08-01").stdout
+      .ends_with("short by 17.500  B1 157.500\n")
+    expect run_command("yard plan --on 2026-08-01").stdout
+      .contains("2026-08-01  birch 50cm     7.000\n")
+    expect_added("2027-02-01 deliver A from B1 stacked", 11)
+    expect_added("2027-02-01 deliver B from B2 loose", 12)
   })
 }
 
